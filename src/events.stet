@@ -1,0 +1,110 @@
+// The grammar of the scorekeeping log. Each line is one event.
+import unicode
+import ./score { Score }
+
+// A player's name as it was typed, with one space between its words.
+pub type Name = Text
+
+// A full draw replaces all of its round's tables. An amendment replaces only the tables of the
+// players whom it seats.
+pub type DrawKind = full | amendment
+
+// A score in a change is from the side of the player who is named first.
+pub type ScoreChange = result(Score) | correct(Score) | reverse | retract
+
+pub data ScoreLine { round: Int, player: Name, opponent: Name, change: ScoreChange }
+
+pub type Event =
+  | enter(Name)
+  | withdraw(Name)
+  | draw(kind: DrawKind, round: Int)
+  | seat(player: Name, opponent: Name?)  // A bye has no opponent.
+  | score(ScoreLine)
+
+pub table SyntaxError | message: Str {
+  not_utf8            | "the line isn't UTF-8"
+  control_character   | "the line has a control character"
+  unknown_event       | "expected enter, withdraw, pair, amend, match, bye, result, correct, reverse or retract"
+  missing_name        | "expected a player's name"
+  bad_name            | "a name can't have the word vs or a score in it"
+  bad_round           | "expected a round's number, counting from 1"
+  bad_match           | "expected two players, as in: Ann vs Bo"
+  bad_score           | "expected two players with a score between them, as in: Ann 2-1 Bo"
+}
+
+// Returns none for a line that's blank or has only a comment.
+pub fn parse(line: [u8]) -> Event? {
+  text = line.utf8() else fail SyntaxError.not_utf8
+  all_words = unicode.words(text)
+
+  // Only a # that begins a word starts a comment, since a handle such as Ann#42 has one inside.
+  words = all_words[..all_words.find_where(word => word.starts_with("#")) else all_words.size]
+  if words.any(word => word.chars.any(char => char.is_unsafe_to_print())) {
+    fail SyntaxError.control_character
+  }
+
+  keyword = try words.first()
+  rest = words[1..]
+  match keyword.lower_ascii() {
+    "enter" => :enter(parse_name(rest))
+    "withdraw" => :withdraw(parse_name(rest))
+    "pair" => :draw(:full, parse_round(rest))
+    "amend" => :draw(:amendment, parse_round(rest))
+    "bye" => :seat(parse_name(rest), none)
+    "match" => {
+      (player, opponent) = parse_match(rest)
+      :seat(player, opponent)
+    }
+    "result" => :score(parse_with_score(rest, score => :result(score)))
+    "correct" => :score(parse_with_score(rest, score => :correct(score)))
+    "reverse" => :score(parse_without_score(rest, :reverse))
+    "retract" => :score(parse_without_score(rest, :retract))
+    else => fail SyntaxError.unknown_event
+  }
+}
+
+// Reads "1 Ann 2-1 Bo".
+fn parse_with_score(words: [Str], to_change: fn(Score) -> ScoreChange) -> ScoreLine {
+  round = parse_round(words.first_items(1))
+  rest = words[1..]
+  for at, word in rest {
+    score = Score.parse(word) else continue
+    (player, opponent) = names_around(rest, at)
+    return ScoreLine { round, player, opponent, change: to_change(score) }
+  }
+
+  fail SyntaxError.bad_score
+}
+
+// Reads "1 Ann vs Bo".
+fn parse_without_score(words: [Str], change: ScoreChange) -> ScoreLine {
+  round = parse_round(words.first_items(1))
+  (player, opponent) = parse_match(words[1..])
+  ScoreLine { round, player, opponent, change }
+}
+
+fn parse_match(words: [Str]) -> (Name, Name) {
+  at = words.find_where(is_versus) else fail SyntaxError.bad_match
+  names_around(words, at)
+}
+
+fn names_around(words: [Str], at: Int) -> (Name, Name) {
+  (parse_name(words[..at]), parse_name(words[at + 1..]))
+}
+
+// A name needs no quotes, because it can't hold either of the words that separate two names.
+fn parse_name(words: [Str]) -> Name {
+  if words.is_empty() { fail SyntaxError.missing_name }
+  if words.any(word => is_versus(word) or Score.parse(word) is not none) {
+    fail SyntaxError.bad_name
+  }
+
+  words.join(" ")
+}
+
+fn is_versus(word: Str) -> Bool { word.equals_no_case_ascii("vs") }
+
+fn parse_round(words: [Str]) -> Int {
+  if words is [word] and word.parse_digits(10) is some(round) and round >= 1 { return round }
+  fail SyntaxError.bad_round
+}

@@ -1,0 +1,42 @@
+fn ann_and_bo(round: Int, change: ScoreChange) -> Event {
+  :score(ScoreLine { round, player: "Ann Lee", opponent: "Bo", change })
+}
+
+test "reads each kind of event" {
+  expect parse("enter Ann Lee") == :enter("Ann Lee")
+  expect parse("withdraw Bo") == :withdraw("Bo")
+  expect parse("pair 2") == :draw(:full, 2)
+  expect parse("amend 12") == :draw(:amendment, 12)
+  expect parse("match Ann Lee vs Bo") == :seat("Ann Lee", "Bo")
+  expect parse("bye Bo") == :seat("Bo", none)
+  expect parse("result 1 Ann Lee 2-1 Bo") == ann_and_bo(1, :result(Score { won: 2, lost: 1 }))
+  expect parse("correct 2 Ann Lee 0-1-2 Bo")
+    == ann_and_bo(2, :correct(Score { won: 0, lost: 1, tied: 2 }))
+  expect parse("reverse 3 Ann Lee vs Bo") == ann_and_bo(3, :reverse)
+  expect parse("retract 4 Ann Lee vs Bo") == ann_and_bo(4, :retract)
+}
+
+test "spacing, comments and the case of keywords don't matter" {
+  expect parse(each("", " \t", "# a note", "  #note")) is none
+  expect parse("  MATCH\tAnn \u{a0} Lee VS Bo # table 4") == :seat("Ann Lee", "Bo")
+}
+
+test "a name needs no quotes" {
+  name = each("Seán O'Brien", "Mary-Jo", "Ann#42", "Player 2", "7", "李雷", "bye")
+  expect parse("enter {name}") == :enter(name)
+  expect parse("result 1 {name} 2-0 Bo") is some(:score(line)) and line.player == name
+}
+
+test "says what's wrong with a line" {
+  expect parse([0xff]) fails :not_utf8
+  expect parse("enter \u{1b}[31mAnn") fails :control_character
+  expect parse("entre Ann") fails :unknown_event
+  expect parse(each("enter", "bye # Ann", "match Ann vs", "result 1 2-0 Bo")) fails :missing_name
+  expect parse(each("bye A vs B", "match A vs B vs C", "result 1 A 2-0 2-1 B")) fails :bad_name
+  expect parse(
+    each("pair", "pair 0", "pair -1", "pair 1 2", "result", "retract A vs B")
+  ) fails :bad_round
+  expect parse("pair 99999999999999999999") fails :bad_round
+  expect parse(each("match Ann Bo", "reverse 1")) fails :bad_match
+  expect parse(each("result 1", "correct 1 Ann vs Bo", "result 1 Ann 2:1 Bo")) fails :bad_score
+}
