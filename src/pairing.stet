@@ -1,0 +1,39 @@
+// One match or bye, with every score that was ever entered for it.
+import ./score { Score, bye_score }
+
+pub type PlayerId = Size  // Players are numbered from 0, in the order in which they entered.
+pub type DrawId = Size    // So are the draws, through the whole tournament.
+
+pub data Entry {
+  line: Int,
+  next_draw: DrawId,  // This is the first draw that could have used the entry.
+  score: Score?,      // This is from `player`'s side. It's none if the score was retracted.
+}
+
+pub data Pairing {
+  draw: DrawId,
+  player: PlayerId,
+  opponent: PlayerId?,  // A bye has none.
+  scrapped_by: DrawId? = none,
+  entries: List<Entry> = [],
+}
+
+pub fn Pairing.survives(self) -> Bool { @scrapped_by is none }
+
+pub fn Pairing.seats(self, player: PlayerId) -> Bool { @player == player or @opponent == player }
+
+// Returns the score that was in force when a draw was made.
+pub fn Pairing.score_at(self, draw: DrawId) -> Score? {
+  if @opponent is none { return bye_score }
+  @entries.last_where(entry => entry.next_draw <= draw)?.score
+}
+
+pub fn Pairing.final_score(self) -> Score? {
+  if @opponent is none { return bye_score }
+  @entries.last()?.score
+}
+
+// Turns a score from the table's side to that of one of its players, or back.
+pub fn Pairing.from_side_of(self, player: PlayerId, score: Score) -> Score {
+  if player == @player { score } else { score.flipped() }
+}

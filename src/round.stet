@@ -1,0 +1,70 @@
+// All the pairings that were ever drawn for one round, and which of them survive.
+import ./pairing { DrawId, Entry, Pairing, PlayerId }
+
+pub type Round { pub readonly pairings: List<Pairing> }
+  // Nobody has more than one surviving match or bye.
+  claim every player: PlayerId { @pairings.count(pairing => holds(pairing, player)) <= 1 }
+  // Nobody plays against themselves.
+  claim every pairing in @pairings { pairing.opponent != pairing.player }
+
+pub data AlreadySeated { player: PlayerId }
+
+fn holds(pairing: Pairing, player: PlayerId) -> Bool {
+  pairing.survives() and pairing.seats(player)
+}
+
+// The same people met, from the same draws, and the same pairings survive. Only scores may differ.
+pub spec fn has_same_matches(a: Round, b: Round) -> Bool {
+  a.pairings.size == b.pairings.size and every at in 0..a.pairings.size {
+    Pairing { ..a.pairings[at], entries: [] } == Pairing { ..b.pairings[at], entries: [] }
+  }
+}
+
+pub fn Round.new() -> Round { Round { pairings: [] } }
+
+pub fn Round.is_seated(self, player: PlayerId) -> Bool {
+  @pairings.any(pairing => holds(pairing, player))
+}
+
+// Adds a match, or a bye if there's no opponent.
+pub fn Round.seat(edit self, draw: DrawId, player: PlayerId, opponent: PlayerId?) {
+  // Players who are free can always be seated, and that disturbs nobody else.
+  claim fails
+    == ((old self).is_seated(player)
+      or opponent is some(other) and (other == player or (old self).is_seated(other)))
+  claim if succeeds {
+    @pairings == old @pairings + [Pairing { draw, player, opponent }]
+  }
+
+  if @is_seated(player) { fail AlreadySeated { player } }
+  if opponent is some(other) and (other == player or @is_seated(other)) {
+    fail AlreadySeated { player: other }
+  }
+
+  @pairings.push(Pairing { draw, player, opponent })
+}
+
+pub fn Round.scrap_all(edit self, draw: DrawId) {
+  for edit pairing in @pairings {
+    if pairing.survives() { pairing.scrapped_by = draw }
+  }
+}
+
+// Scraps the match or bye that an earlier draw gave the player, if there is one.
+pub fn Round.unseat(edit self, draw: DrawId, player: PlayerId) {
+  edit pairing = @pairings.first_where(each => holds(each, player)) else return
+  if pairing.draw < draw { pairing.scrapped_by = draw }
+}
+
+// Returns the position of the latest match between two players, even if it was scrapped.
+pub fn Round.find_match(self, player: PlayerId, opponent: PlayerId) -> Int? {
+  if player == opponent { return none }
+  @pairings.find_last_where(pairing => pairing.seats(player) and pairing.seats(opponent))
+}
+
+pub fn Round.record(edit self, at: Int, entry: Entry) {
+  require 0 <= at < @pairings.size
+  claim has_same_matches(self, old self)
+
+  @pairings[at].entries.push(entry)
+}
