@@ -1,0 +1,164 @@
+// Replays the log's events, and keeps all that happened, including what was later undone.
+import unicode
+import ./events { DrawKind, Event, Name, ScoreChange, ScoreLine }
+import ./pairing { DrawId, Entry, Pairing, PlayerId }
+import ./round { Round, has_same_matches }
+import ./score { Score }
+
+pub data Player { name: Name, is_withdrawn: Bool = false }
+
+pub data Draw {
+  line: Int,
+  kind: DrawKind,
+  round: Int,            // This counts from 1, as the log does.
+  roster: List<Player>,  // These are the players as they were at the draw.
+}
+
+pub type Tournament {
+  pub readonly players: List<Player> = [],
+  pub readonly rounds: List<Round> = [],
+  pub readonly draws: List<Draw> = [],
+  ids: Map<Text, PlayerId> = Map(),
+  open_draw: DrawId? = none,  // This is the draw whose tables are being listed.
+}
+
+type Refusal =
+  | not_entered(Name)
+  | already_entered(Name)
+  | already_withdrawn(Name)
+  | not_paired(round: Int)
+  | round_is_over(round: Int)
+  | no_open_draw
+  | seated_twice(Name)
+  | no_such_match(ScoreLine)
+  | has_other_score
+  | has_no_score
+
+fn Refusal.message(self) -> Text {
+  match self {
+    :not_entered(name) => "{name} hasn't entered"
+    :already_entered(name) => "{name} has already entered"
+    :already_withdrawn(name) => "{name} has already withdrawn"
+    :not_paired(round) => "round {round} hasn't been paired yet"
+    :round_is_over(round) => "round {round} can't be paired again after a later round"
+    :no_open_draw => "matches and byes have to come straight after a pair or amend line"
+    :seated_twice(name) => "{name} is seated twice in this draw"
+    :no_such_match(line) => "{line.player} and {line.opponent} weren't paired in round {line.round}"
+    :has_other_score => "this match has a different score already, so use correct to change it"
+    :has_no_score => "this match has no score to change, so use result to enter one"
+  }
+}
+
+pub data BadLine { line: Int, message: Text }
+
+pub fn replay(log: [u8]) -> Tournament {
+  var tournament = Tournament {}, line = 0
+  for text in (log.strip_prefix("\u{feff}") else log).split('\n') {
+    line += 1
+    event = events.parse(text) catch error { fail BadLine { line, message: error.message } }
+    if event is some(happened) {
+      tournament.apply(line, happened) catch refusal {
+        fail BadLine { line, message: refusal.message() }
+      }
+    }
+  }
+
+  tournament
+}
+
+fn Tournament.apply(edit self, line: Int, event: Event) {
+  // Only a draw and its tables decide who played whom. No score or withdrawal ever changes that.
+  claim if event is :score(_) | :enter(_) | :withdraw(_) {
+    @rounds.size == old @rounds.size
+      and every at in 0..@rounds.size { has_same_matches(@rounds[at], (old @rounds)[at]) }
+  }
+
+  if event is not :seat(_, _) { @open_draw = none }
+  match event {
+    :enter(name) => @enter(name)
+    :withdraw(name) => @withdraw(name)
+    :draw(kind, round) => @start_draw(line, kind, round)
+    :seat(player, opponent) => @seat(player, opponent)
+    :score(score_line) => @change_score(line, score_line)
+  }
+}
+
+fn Tournament.id_of(self, name: Str) -> PlayerId {
+  @ids.get(unicode.name_key(name)) else fail Refusal.not_entered(name)
+}
+
+// A player who has withdrawn may come back.
+fn Tournament.enter(edit self, name: Str) {
+  key = unicode.name_key(name)
+  if @ids.get(key) is some(id) {
+    if not @players[id].is_withdrawn { fail Refusal.already_entered(name) }
+    @players[id].is_withdrawn = false
+  } else {
+    @ids[key] = @players.size
+    @players.push(Player { name })
+  }
+}
+
+fn Tournament.withdraw(edit self, name: Str) {
+  id = @id_of(name)
+  if @players[id].is_withdrawn { fail Refusal.already_withdrawn(name) }
+  @players[id].is_withdrawn = true
+}
+
+fn Tournament.start_draw(edit self, line: Int, kind: DrawKind, round: Int) {
+  draw = @draws.size
+  latest = @rounds.size
+  if round < latest { fail Refusal.round_is_over(round) }
+  if round == latest {
+    if kind is :full { @rounds[latest - 1].scrap_all(draw) }
+  } else if round == latest + 1 and kind is :full {
+    @rounds.push(Round())
+  } else {
+    fail Refusal.not_paired(latest + 1)
+  }
+
+  @draws.push(Draw { line, kind, round, roster: @players })
+  @open_draw = draw
+}
+
+fn Tournament.seat(edit self, name: Str, opponent_name: Name?) {
+  draw = @open_draw else fail Refusal.no_open_draw
+  player = @id_of(name)
+  opponent = opponent_name.map(other => @id_of(other))
+
+  edit round = @rounds[@rounds.size - 1]
+  round.unseat(draw, player)
+  if opponent is some(other) { round.unseat(draw, other) }
+  round.seat(draw, player, opponent) catch seated {
+    fail Refusal.seated_twice(@players[seated.player].name)
+  }
+}
+
+fn Tournament.change_score(edit self, line: Int, entered: ScoreLine) {
+  player = @id_of(entered.player)
+  opponent = @id_of(entered.opponent)
+  edit round = @rounds.get(entered.round - 1) else fail Refusal.not_paired(entered.round)
+  at = round.find_match(player, opponent) else fail Refusal.no_such_match(entered)
+  score = changed_score(round.pairings[at], player, entered.change)
+
+  // A slip that's entered twice isn't a correction.
+  if score != round.pairings[at].final_score() {
+    round.record(at, Entry { line, next_draw: @draws.size, score })
+  }
+}
+
+// Returns the match's score after a change that names `player` first.
+fn changed_score(pairing: Pairing, player: PlayerId, change: ScoreChange) -> Score? {
+  current = pairing.final_score() else {
+    :result(score) = change else fail Refusal.has_no_score
+    return pairing.from_side_of(player, score)
+  }
+
+  match change {
+    :result(score) if pairing.from_side_of(player, score) == current => current
+    :result(_) => fail Refusal.has_other_score
+    :correct(score) => pairing.from_side_of(player, score)
+    :reverse => current.flipped()
+    :retract => none
+  }
+}

@@ -1,0 +1,99 @@
+// Replays these lines after the first draw, which ends on line 9.
+fn after_first_draw(lines: Str) -> Tournament {
+  replay("""
+    enter Ann
+    enter Bo
+    enter Cy
+    enter Di
+    enter Éd
+    pair 1
+    match Ann vs Bo
+    match Cy vs Di
+    bye Éd
+    {lines}
+    """)
+}
+
+fn scores_of_ann(lines: Str) -> List<Text> {
+  entries = after_first_draw(lines).rounds[0].pairings[0].entries
+  entries.map(entry => if entry.score is some(score) { "{score}" } else { "retracted" })
+}
+
+fn survivors(lines: Str) -> List<(PlayerId, PlayerId?)> {
+  pairings = after_first_draw(lines).rounds[0].pairings.filter(pairing => pairing.survives())
+  pairings.map(pairing => (pairing.player, pairing.opponent))
+}
+
+fn refusal(lines: Str) -> Text {
+  _ = after_first_draw(lines) catch bad { return "{bad.line}: {bad.message}" }
+  "accepted"
+}
+
+test "keeps every change to a score, whichever player is named first" {
+  lines = """
+    result 1 Bo 2-1 Ann
+    reverse 1 Bo vs Ann
+    correct 1 Bo 0-2 Ann
+    retract 1 Ann vs Bo
+    result 1 Ann 1-1-1 Bo
+    """
+  expect scores_of_ann(lines) == ["1-2", "2-1", "2-0", "retracted", "1-1-1"]
+  expect survivors(lines) == survivors("")
+}
+
+test "repeating the score that's in force changes nothing" {
+  expect scores_of_ann("result 1 Ann 2-1 Bo\n{each("result", "correct")} 1 Bo 1-2 Ann") == ["2-1"]
+  expect scores_of_ann("result 1 Ann 1-1 Bo\nreverse 1 Ann vs Bo") == ["1-1"]
+}
+
+test "pairing a round again replaces all of it" {
+  expect survivors("pair 1\nmatch Ann vs Cy") == [(0, 2)]
+}
+
+test "an amendment replaces only the tables of the players whom it seats" {
+  expect survivors("amend 1\nmatch Ann vs Éd\nbye Bo") == [(2, 3), (0, 4), (1, none)]
+  expect survivors("amend 1\nmatch Bo vs Di") == [(4, none), (1, 3)]
+}
+
+test "a late slip for a scrapped match doesn't bring it back" {
+  lines = "pair 1\nmatch Ann vs Cy\nresult 1 Ann 2-0 Bo"
+  expect scores_of_ann(lines) == ["2-0"] and survivors(lines) == [(0, 2)]
+}
+
+test "each draw remembers who had entered and who had withdrawn" {
+  draws = after_first_draw("withdraw Bo\npair 2\nenter Bo\nenter Flo\npair 3").draws
+  expect draws.map(draw => (draw.roster.size, draw.roster[1].is_withdrawn))
+    == [(5, false), (5, true), (6, false)]
+}
+
+test "a name is the same in any case, and however its accents were typed" {
+  expect after_first_draw("withdraw e\u{301}D").players[4]
+    == Player { name: "Éd", is_withdrawn: true }
+}
+
+test "reads a log that was saved on Windows" {
+  expect replay("\u{feff}enter Ann\r\n\r\nenter Bo\r\n").players.map(player => player.name)
+    == ["Ann", "Bo"]
+}
+
+test "refuses a line that can't have happened" {
+  expect refusal("\n# note\nenter") == "12: expected a player's name"
+  expect refusal(each("bye Zed", "withdraw Zed", "result 1 Ann 2-0 Zed"))
+    == "10: Zed hasn't entered"
+  expect refusal("enter ANN") == "10: ANN has already entered"
+  expect refusal("withdraw Bo\nwithdraw Bo") == "11: Bo has already withdrawn"
+  expect refusal(each("pair 3", "amend 2", "result 2 Ann 2-0 Bo"))
+    == "10: round 2 hasn't been paired yet"
+  expect refusal("pair 2\n{each("pair", "amend")} 1")
+    == "11: round 1 can't be paired again after a later round"
+  expect refusal("enter Flo\nbye Flo")
+    == "11: matches and byes have to come straight after a pair or amend line"
+  expect refusal("bye Bo") == "10: Bo is seated twice in this draw"
+  expect refusal("amend 1\nmatch Bo vs Bo") == "11: Bo is seated twice in this draw"
+  expect refusal("result 1 Ann 2-0 Cy") == "10: Ann and Cy weren't paired in round 1"
+  expect refusal("result 1 Éd 2-0 Éd") == "10: Éd and Éd weren't paired in round 1"
+  expect refusal("result 1 Ann 2-0 Bo\nresult 1 Bo 2-0 Ann")
+    == "11: this match has a different score already, so use correct to change it"
+  expect refusal(each("correct 1 Ann 2-0 Bo", "reverse 1 Ann vs Bo", "retract 1 Ann vs Bo"))
+    == "10: this match has no score to change, so use result to enter one"
+}
