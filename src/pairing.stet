@@ -1,5 +1,5 @@
 // One match or bye, with every score that was ever entered for it.
-import ./score { Score, bye_score }
+import ./score { Points, Score, bye_score }
 
 pub type PlayerId = Size  // Players are numbered from 0, in the order in which they entered.
 pub type DrawId = Size    // So are the draws, through the whole tournament.
@@ -17,6 +17,9 @@ pub data Pairing {
   scrapped_by: DrawId? = none,
   entries: List<Entry> = [],
 }
+
+// Which of a match's scores to go by.
+pub type View = at_draw(DrawId) | final
 
 pub fn Pairing.survives(self) -> Bool { @scrapped_by is none }
 
@@ -36,4 +39,22 @@ pub fn Pairing.final_score(self) -> Score? {
 // Turns a score from the table's side to that of one of its players, or back.
 pub fn Pairing.from_side_of(self, player: PlayerId, score: Score) -> Score {
   if player == @player { score } else { score.flipped() }
+}
+
+pub fn Pairing.score_for(self, player: PlayerId, view: View) -> Score? {
+  score = match view {
+    :at_draw(draw) => @score_at(draw)
+    :final => @final_score()
+  }
+
+  @from_side_of(player, try score)
+}
+
+// A match that has no score is worth nothing to either player.
+pub fn Pairing.points_for(self, player: PlayerId, view: View) -> Points {
+  @score_for(player, view)?.points() else 0
+}
+
+pub fn Pairing.opponent_of(self, player: PlayerId) -> PlayerId? {
+  if player == @player { @opponent } else { @player }
 }

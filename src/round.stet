@@ -26,6 +26,16 @@ pub fn Round.is_seated(self, player: PlayerId) -> Bool {
   @pairings.any(pairing => holds(pairing, player))
 }
 
+// Returns the player's surviving match or bye.
+pub fn Round.pairing_of(self, player: PlayerId) -> Pairing? {
+  claim if result is some(found) { @pairings.has(found) and holds(found, player) }
+  claim every pairing in @pairings {
+    if holds(pairing, player) { result == pairing }
+  }
+
+  @pairings.first_where(pairing => holds(pairing, player))
+}
+
 // Adds a match, or a bye if there's no opponent.
 pub fn Round.seat(edit self, draw: DrawId, player: PlayerId, opponent: PlayerId?) {
   // Players who are free can always be seated, and that disturbs nobody else.

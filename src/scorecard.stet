@@ -1,0 +1,29 @@
+// What one player really played, round by round.
+import ./pairing { Pairing, PlayerId, View }
+import ./tournament { Tournament }
+
+pub data Played { round: Int, pairing: Pairing }
+pub data Scorecard { player: PlayerId, played: List<Played> }
+
+// Returns every player's scorecard, in the order of their ids.
+pub fn scorecards(tournament: Tournament) -> List<Scorecard> {
+  List.filled_by(tournament.players.size, player => Scorecard(tournament, player))
+}
+
+fn Scorecard.new(tournament: Tournament, player: PlayerId) -> Scorecard {
+  var played = List<Played>()
+  for at, round in tournament.rounds {
+    if round.pairing_of(player) is some(pairing) { played.push(Played { round: at + 1, pairing }) }
+  }
+
+  Scorecard { player, played }
+}
+
+// Returns the part of the card that a draw for this round goes by.
+pub fn Scorecard.before_round(self, round: Int) -> Scorecard {
+  Scorecard { player: @player, played: @played.filter(each => each.round < round) }
+}
+
+pub fn Scorecard.points(self, view: View) -> Int {
+  @played.sum(each => Int(each.pairing.points_for(@player, view)))
+}
