@@ -25,6 +25,10 @@ pub fn Pairing.survives(self) -> Bool { @scrapped_by is none }
 
 pub fn Pairing.seats(self, player: PlayerId) -> Bool { @player == player or @opponent == player }
 
+pub fn Pairing.players(self) -> List<PlayerId> {
+  if @opponent is some(opponent) { [@player, opponent] } else { [@player] }
+}
+
 // Returns the score that was in force when a draw was made.
 pub fn Pairing.score_at(self, draw: DrawId) -> Score? {
   if @opponent is none { return bye_score }

@@ -1,0 +1,39 @@
+// The pieces of text that the report's sections share. Each block ends with a line break.
+import unicode { Align }
+import ./fraction { Fraction }
+import ./pairing { Pairing }
+import ./score { Score }
+import ./standings { Standing, Tiebreak }
+import ./tournament { Player }
+
+pub fn section(title: Str, blocks: [Text]) -> Text {
+  "{title}\n{"=".repeat(title.size)}\n{blocks.join("\n")}"
+}
+
+// Lines up the rows in columns, and indents them.
+pub fn columns(rows: [List<Text>], alignments: [Align] = []) -> Text {
+  unicode.format_table(rows, alignments).lines().map(line => "  {line.trim_end()}\n").join("")
+}
+
+// Writes "Ann 2-1 Bo", "Ann vs Bo" if there's no score to show, or "Ann (bye)".
+pub fn describe(players: [Player], pairing: Pairing, score: Score? = none) -> Text {
+  name = players[pairing.player].name
+  opponent = pairing.opponent else return "{name} (bye)"
+  "{name} {score?.text() else "vs"} {players[opponent].name}"
+}
+
+pub fn percent(rate: Fraction?) -> Text { rate?.percent() else "-" }
+
+pub fn standings_table(players: [Player], standings: [Standing]) -> Text {
+  var rows: List<List<Text>> = [["Place", "Player", "Points"]]
+  rows[0].append(Tiebreak.all.map(tiebreak => "{tiebreak.heading}"))
+  for standing in standings {
+    player = players[standing.player]
+    var row: List<Text> = ["{standing.place}", player.name, "{standing.points}"]
+    row.append(Tiebreak.all.map(tiebreak => percent(standing.tiebreak(tiebreak))))
+    if player.is_withdrawn { row.push("withdrawn") }
+    rows.push(row)
+  }
+
+  columns(rows, [:right, :left, :right, :right, :right, :right])
+}

@@ -1,0 +1,125 @@
+// Writes the report: what happened in each round, and then how it ended.
+import ./layout { columns, describe, section, standings_table }
+import ./pairing { DrawId, Pairing }
+import ./round { Round }
+import ./scorecard { Scorecard, scorecards }
+import ./standings { rank }
+import ./tournament { Tournament }
+
+pub fn write(tournament: Tournament) -> Text {
+  cards = scorecards(tournament)
+  var sections = List<Text>()
+  for number in 1..=tournament.rounds.size {
+    sections.push(round_section(tournament, cards, number))
+  }
+
+  sections.push(final_places(tournament, cards))
+  sections.join("\n")
+}
+
+fn round_section(tournament: Tournament, cards: [Scorecard], number: Int) -> Text {
+  round = tournament.rounds[number - 1]
+  var blocks = List<Text>()
+  for id, draw in tournament.draws {
+    if draw.round == number { blocks.push(standings_at_draw(tournament, cards, id)) }
+  }
+
+  for (heading, rows) in [
+    ("Played", played_rows(tournament, round)),
+    ("Scrapped", scrapped_rows(tournament, round)),
+    ("Left without a match or a bye", unseated_rows(tournament, number)),
+  ] {
+    if not rows.is_empty() { blocks.push("{heading}:\n{columns(rows)}") }
+  }
+
+  section("Round {number}", blocks)
+}
+
+fn standings_at_draw(tournament: Tournament, cards: [Scorecard], id: DrawId) -> Text {
+  draw = tournament.draws[id]
+  action = match draw.kind {
+    :full if id > 0 and tournament.draws[id - 1].round == draw.round => "Paired again"
+    :full => "Paired"
+    :amendment => "Amended"
+  }
+
+  if draw.round == 1 {
+    return "{action} at line {draw.line}, with everyone on 0 points.\n"
+  }
+
+  known = cards[..draw.roster.size].map(card => card.before_round(draw.round))
+  standings = standings_table(draw.roster, rank(known, :at_draw(id)))
+  "{action} at line {draw.line}, on these standings:\n{standings}"
+}
+
+fn played_rows(tournament: Tournament, round: Round) -> List<List<Text>> {
+  var rows = List<List<Text>>()
+  for pairing in round.pairings {
+    if not pairing.survives() { continue }
+    description = describe(tournament.players, pairing, pairing.final_score())
+    rows.push([description, remarks(tournament, pairing).join("; ")])
+  }
+
+  rows
+}
+
+fn remarks(tournament: Tournament, pairing: Pairing) -> List<Text> {
+  draw = tournament.draws[pairing.draw]
+  var notes = List<Text>()
+  if pairing.final_score() is none { notes.push("no result") }
+  if draw.kind is :amendment { notes.push("paired at line {draw.line}") }
+  for player in pairing.players() {
+    if draw.roster[player].is_withdrawn { notes.push("{draw.roster[player].name} had withdrawn") }
+  }
+
+  if pairing.entries is [first, ..] and tournament.draws[first.next_draw - 1].round > draw.round {
+    notes.push("entered late at line {first.line}")
+  }
+
+  if pairing.entries is [_, .., last] {
+    notes.push("{if last.score is none { "retracted" } else { "corrected" }} at line {last.line}")
+  }
+
+  notes
+}
+
+fn scrapped_rows(tournament: Tournament, round: Round) -> List<List<Text>> {
+  var rows = List<List<Text>>()
+  for pairing in round.pairings {
+    draw = pairing.scrapped_by else continue
+    description = describe(tournament.players, pairing, pairing.final_score())
+    rows.push([description, "at line {tournament.draws[draw].line}"])
+  }
+
+  rows
+}
+
+fn unseated_rows(tournament: Tournament, number: Int) -> List<List<Text>> {
+  draw = tournament.draws.last_where(each => each.round == number)
+    else panic("a round begins with a draw")
+  var rows = List<List<Text>>()
+  for id, player in draw.roster {
+    if not player.is_withdrawn and not tournament.rounds[number - 1].is_seated(id) {
+      rows.push([player.name])
+    }
+  }
+
+  rows
+}
+
+fn final_places(tournament: Tournament, cards: [Scorecard]) -> Text {
+  if cards.is_empty() { return section("Final places", ["Nobody entered.\n"]) }
+
+  var blocks: List<Text> = [standings_table(tournament.players, rank(cards, :final))]
+  missing = tournament.rounds.sum(round => {
+    round.pairings.count(pairing => pairing.survives() and pairing.final_score() is none)
+  })
+
+  if missing > 0 {
+    blocks.push(
+      "These are provisional: there's no result for {missing.with_noun("match", "matches")}.\n"
+    )
+  }
+
+  section("Final places", blocks)
+}

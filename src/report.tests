@@ -1,0 +1,59 @@
+import ./tournament { replay }
+
+// Reports on these lines, which follow a first draw that ends on line 6.
+fn report_after(lines: Str) -> Text {
+  write(replay("enter Ann\nenter Bo\nenter Cy\npair 1\nmatch Ann vs Bo\nbye Cy\n{lines}"))
+}
+
+test "an empty log has no places" {
+  expect write(replay("")).ends_with("Final places\n============\nNobody entered.\n")
+}
+
+test "a missing result makes the places provisional" {
+  warning = "These are provisional: there's no result for 1 match.\n"
+  expect report_after("").contains("  Ann vs Bo  no result\n")
+    and report_after("").ends_with(warning)
+
+  retracted = report_after("result 1 Ann 2-0 Bo\nretract 1 Ann vs Bo")
+  expect retracted.contains("no result; retracted at line 8\n") and retracted.ends_with(warning)
+  expect not report_after(each("result 1 Ann 2-0 Bo", "pair 1")).contains("provisional")
+}
+
+test "an amendment shows the score that it scrapped, and whom it left out" {
+  expect report_after("result 1 Ann 2-0 Bo\namend 1\nbye Ann").starts_with("""
+    Round 1
+    =======
+    Paired at line 4, with everyone on 0 points.
+
+    Amended at line 8, with everyone on 0 points.
+
+    Played:
+      Cy (bye)
+      Ann (bye)  paired at line 8
+
+    Scrapped:
+      Ann 2-0 Bo  at line 8
+
+    Left without a match or a bye:
+      Bo
+
+    """)
+}
+
+test "points out a player who was paired after withdrawing" {
+  expect report_after("withdraw Cy\npair 2\nbye Cy").contains("  Cy (bye)  Cy had withdrawn\n")
+  expect not report_after("pair 2\nbye Cy\nwithdraw Cy").contains("had withdrawn")
+}
+
+test "the standings at a draw leave out its own round, and whatever came later" {
+  lines = "pair 2\nbye Ann\namend 2\nenter Di\nwithdraw Cy\nresult 1 Ann 2-0 Bo"
+  expect report_after(lines).contains("""
+    Amended at line 9, on these standings:
+      Place  Player  Points  OMW%     GW%  OGW%
+          1  Cy           3     -  100.00     -
+          2  Ann          0     -       -     -
+          2  Bo           0     -       -     -
+
+    Played:
+    """)
+}
