@@ -31,9 +31,9 @@ Paired again at line 25, on these standings:
       7  Bo            0  100.00   33.33   66.67
 
 Played:
-  Ann Lee 0-2 Gus
+  Ann Lee 0-2 Gus  AFFECTED
   Cy 1-2 Eve       entered late at line 39
-  Bo 2-1 Di
+  Bo 2-1 Di        AFFECTED
   Flo (bye)
 
 Scrapped:
@@ -58,6 +58,20 @@ Played:
   Gus 1-1-1 Bo
   Cy 2-1 Flo
   Eve 2-0 Ann Lee
+
+Corrected scores
+================
+Round 1, Ann Lee vs Bo:
+  line 15  Ann Lee 2-1 Bo  in force at 2 draws: line 18, line 25
+  line 32  Ann Lee 1-2 Bo
+It affected:
+  Round 2  Ann Lee vs Gus  Ann Lee had 3 points too many
+  Round 2  Bo vs Di        Bo had 3 points too few
+
+Round 1, Cy vs Di:
+  line 16  Cy 2-0 Di  in force at 3 draws: line 18, line 25, line 35
+  line 43  Cy 2-1 Di
+It affected no match.
 
 Final places
 ============

@@ -1,8 +1,10 @@
-// Writes the report: what happened in each round, and then how it ended.
+// Writes the report: what happened in each round, what the mistakes changed, and how it ended.
+import ./findings
+import ./impact { is_affected }
 import ./layout { columns, describe, section, standings_table }
 import ./pairing { DrawId, Pairing }
 import ./round { Round }
-import ./scorecard { Scorecard, scorecards }
+import ./scorecard { Played, Scorecard, scorecards }
 import ./standings { rank }
 import ./tournament { Tournament }
 
@@ -13,6 +15,7 @@ pub fn write(tournament: Tournament) -> Text {
     sections.push(round_section(tournament, cards, number))
   }
 
+  sections.push(findings.corrected_scores(tournament, cards))
   sections.push(final_places(tournament, cards))
   sections.join("\n")
 }
@@ -25,7 +28,7 @@ fn round_section(tournament: Tournament, cards: [Scorecard], number: Int) -> Tex
   }
 
   for (heading, rows) in [
-    ("Played", played_rows(tournament, round)),
+    ("Played", played_rows(tournament, cards, number)),
     ("Scrapped", scrapped_rows(tournament, round)),
     ("Left without a match or a bye", unseated_rows(tournament, number)),
   ] {
@@ -52,12 +55,14 @@ fn standings_at_draw(tournament: Tournament, cards: [Scorecard], id: DrawId) -> 
   "{action} at line {draw.line}, on these standings:\n{standings}"
 }
 
-fn played_rows(tournament: Tournament, round: Round) -> List<List<Text>> {
+fn played_rows(tournament: Tournament, cards: [Scorecard], round: Int) -> List<List<Text>> {
   var rows = List<List<Text>>()
-  for pairing in round.pairings {
+  for pairing in tournament.rounds[round - 1].pairings {
     if not pairing.survives() { continue }
     description = describe(tournament.players, pairing, pairing.final_score())
-    rows.push([description, remarks(tournament, pairing).join("; ")])
+    var notes = remarks(tournament, pairing)
+    if is_affected(cards, Played { round, pairing }) { notes.insert(0, "AFFECTED") }
+    rows.push([description, notes.join("; ")])
   }
 
   rows

@@ -5,6 +5,18 @@ import ./tournament { Tournament }
 pub data Played { round: Int, pairing: Pairing }
 pub data Scorecard { player: PlayerId, played: List<Played> }
 
+// Returns every surviving match and bye, in the order that they were drawn.
+pub fn all_played(tournament: Tournament) -> List<Played> {
+  var played = List<Played>()
+  for at, round in tournament.rounds {
+    for pairing in round.pairings {
+      if pairing.survives() { played.push(Played { round: at + 1, pairing }) }
+    }
+  }
+
+  played
+}
+
 // Returns every player's scorecard, in the order of their ids.
 pub fn scorecards(tournament: Tournament) -> List<Scorecard> {
   List.filled_by(tournament.players.size, player => Scorecard(tournament, player))

@@ -1,0 +1,62 @@
+// The report's sections on what the scorekeeping mistakes changed.
+import ./impact { Effect, effects_of }
+import ./layout { columns, describe, section }
+import ./pairing { Pairing }
+import ./scorecard { Scorecard, all_played }
+import ./tournament { Player, Tournament }
+
+pub fn corrected_scores(tournament: Tournament, cards: [Scorecard]) -> Text {
+  var blocks = List<Text>()
+  for source in all_played(tournament) {
+    if source.pairing.entries.size < 2 { continue }
+
+    heading = "Round {source.round}, {describe(tournament.players, source.pairing)}"
+    effects = effects_of(cards, source).map(effect => effect_row(tournament.players, effect))
+    outcome = if effects.is_empty() {
+      "It affected no match.\n"
+    } else {
+      "It affected:\n{columns(effects)}"
+    }
+
+    blocks.push("{heading}:\n{score_history(tournament, source.pairing)}{outcome}")
+  }
+
+  if blocks.is_empty() { blocks.push("None.\n") }
+  section("Corrected scores", blocks)
+}
+
+// Lists a match's entries, and says which later rounds were drawn on each wrong score.
+fn score_history(tournament: Tournament, pairing: Pairing) -> Text {
+  own_round = tournament.draws[pairing.draw].round
+  var rows = List<List<Text>>()
+  for at, entry in pairing.entries {
+    entered = if entry.score is none {
+      "retracted"
+    } else {
+      describe(tournament.players, pairing, entry.score)
+    }
+
+    var row: List<Text> = ["line {entry.line}", entered]
+    if entry.score is not none and entry.score != pairing.final_score() {
+      draws = tournament.draws[entry.next_draw..pairing.entries[at + 1].next_draw]
+      lines = draws.filter(draw => draw.round > own_round).map(draw => "line {draw.line}")
+      if not lines.is_empty() {
+        row.push("in force at {lines.size.with_noun("draw")}: {lines.join(", ")}")
+      }
+    }
+
+    rows.push(row)
+  }
+
+  columns(rows)
+}
+
+fn effect_row(players: [Player], effect: Effect) -> List<Text> {
+  amount = effect.excess.abs().with_noun("point")
+  direction = if effect.excess > 0 { "too many" } else { "too few" }
+  [
+    "Round {effect.played.round}",
+    describe(players, effect.played.pairing),
+    "{players[effect.player].name} had {amount} {direction}",
+  ]
+}

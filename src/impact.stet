@@ -1,0 +1,68 @@
+// Works out which matches a wrong score affected, and who was drawn from the wrong points group.
+import ./pairing { DrawId, Pairing, PlayerId }
+import ./scorecard { Played, Scorecard }
+
+// The spec's condition, in terms of the log's entries: one gave a score, it was the last one before
+// the draw, and a later one changed it.
+spec fn had_score_later_corrected(pairing: Pairing, draw: DrawId) -> Bool {
+  entries = pairing.entries
+  any at, entry in entries {
+    entry.score is not none
+      and entry.next_draw <= draw
+      and (every later in at + 1..entries.size { entries[later].next_draw > draw })
+      and entries[entries.size - 1].score != entry.score
+  }
+}
+
+// Returns how many points too many a wrong score was giving the player at a draw. That's negative
+// if it gave too few. A result that was only missing isn't a wrong score.
+fn excess_points(pairing: Pairing, player: PlayerId, draw: DrawId) -> Int {
+  claim if result != 0 { had_score_later_corrected(pairing, draw) }
+
+  if pairing.score_at(draw) is none { return 0 }
+  pairing.points_for(player, :at_draw(draw)) - pairing.points_for(player, :final)
+}
+
+// Returns true if wrong scores, taken together, changed the points that this player was paired on.
+fn was_misplaced(card: Scorecard, played: Played) -> Bool {
+  earlier = card.before_round(played.round).played
+  earlier.sum(each => excess_points(each.pairing, card.player, played.pairing.draw)) != 0
+}
+
+pub fn is_affected(cards: [Scorecard], played: Played) -> Bool {
+  // A match is marked only if a score that was later corrected was in force when it was paired, and
+  // that score was from an earlier match of one of its own players.
+  claim if result {
+    any player in played.pairing.players() {
+      player < cards.size and any earlier in cards[player].played {
+        earlier.round < played.round
+          and had_score_later_corrected(earlier.pairing, played.pairing.draw)
+      }
+    }
+  }
+
+  played.pairing.players().any(player => was_misplaced(cards[player], played))
+}
+
+// A wrong score gave `player` this many points too many when `played` was paired.
+pub data Effect { played: Played, player: PlayerId, excess: Int }
+
+// Returns what the wrong scores of one match did to later ones, in the order of the rounds.
+pub fn effects_of(cards: [Scorecard], source: Played) -> List<Effect> {
+  // A score is only blamed for matches that were paired while it was in force.
+  claim every effect in result {
+    had_score_later_corrected(source.pairing, effect.played.pairing.draw)
+  }
+
+  var effects = List<Effect>()
+  for player in source.pairing.players() {
+    for played in cards[player].played {
+      excess = excess_points(source.pairing, player, played.pairing.draw)
+      if played.round > source.round and excess != 0 and was_misplaced(cards[player], played) {
+        effects.push(Effect { played, player, excess })
+      }
+    }
+  }
+
+  effects.sorted_by(effect => effect.played.round)
+}

@@ -1,0 +1,75 @@
+import ./layout { describe }
+import ./scorecard { all_played, scorecards }
+import ./tournament { Tournament, replay }
+
+const second_draw = "pair 2\nmatch A vs C\nbye B\nmatch D vs E"
+const a_wins = "result 1 A 2-0 B"
+const reversal = "reverse 1 A vs B"
+const retraction = "retract 1 A vs B"
+
+fn after_first_draw(lines: [Str]) -> Tournament {
+  entries = "enter A\nenter B\nenter C\nenter D\nenter E"
+  replay("{entries}\npair 1\nmatch A vs B\nmatch C vs D\nbye E\n{lines.join("\n")}")
+}
+
+// Returns the matches that are marked, and checks that just those are blamed on some score.
+fn affected(lines: [Str]) -> List<Text> {
+  tournament = after_first_draw(lines)
+  cards = scorecards(tournament)
+  matches = all_played(tournament)
+  marked = matches.filter(played => is_affected(cards, played))
+  effects = matches.flat_map(source => effects_of(cards, source))
+  expect marked == matches.filter(played => effects.any(effect => effect.played == played))
+  marked.map(played => "{played.round}: {describe(tournament.players, played.pairing)}")
+}
+
+test "a wrong score affects its own players' next match or bye" {
+  fix = each(reversal, "correct 1 A 1-1 B", "{retraction}\nresult 1 B 2-0 A")
+  expect affected([a_wins, second_draw, fix]) == ["2: A vs C", "2: B (bye)"]
+}
+
+test "it goes on doing so until it's corrected" {
+  expect affected([a_wins, second_draw, "pair 3\nmatch D vs A", reversal, "pair 4\nmatch A vs E"])
+    == ["2: A vs C", "2: B (bye)", "3: D vs A"]
+}
+
+test "a score that's retracted for good affects whoever had points from it" {
+  expect affected([a_wins, second_draw, retraction]) == ["2: A vs C"]
+}
+
+test "a score that was corrected before the draw affects nothing" {
+  expect affected([a_wins, reversal, second_draw]).is_empty()
+}
+
+test "a result that was missing at the draw affects nothing, even if it's corrected" {
+  expect affected([second_draw, a_wins, each("", reversal)]).is_empty()
+  expect affected([a_wins, retraction, second_draw, "result 1 B 2-0 A"]).is_empty()
+}
+
+test "a correction that leaves the points alone affects nothing" {
+  expect affected([a_wins, second_draw, "correct 1 A 2-1 B"]).is_empty()
+}
+
+test "if a correction is undone, the correction was the mistake" {
+  expect affected([a_wins, second_draw, reversal, reversal]).is_empty()
+  expect affected([a_wins, reversal, second_draw, reversal]) == ["2: A vs C", "2: B (bye)"]
+}
+
+test "a match is judged by the draw that made it" {
+  expect affected([a_wins, second_draw, reversal, second_draw]).is_empty()
+  expect affected([a_wins, second_draw, reversal, "amend 2\nmatch B vs E"]) == ["2: A vs C"]
+}
+
+test "a wrong score can't affect its own round" {
+  expect affected([a_wins, "amend 1\nmatch C vs E", reversal]).is_empty()
+}
+
+test "a scrapped match's score affects nothing" {
+  expect affected([a_wins, "amend 1\nmatch A vs E", second_draw, reversal]).is_empty()
+}
+
+test "two wrong scores can cancel out" {
+  third_draw = "pair 3\nmatch A vs D\nmatch C vs E"
+  lines = [a_wins, second_draw, "result 2 C 2-0 A", third_draw, reversal, "reverse 2 A vs C"]
+  expect affected(lines) == ["2: A vs C", "2: B (bye)", "3: C vs E"]
+}
