@@ -73,6 +73,13 @@ Round 1, Cy vs Di:
   line 43  Cy 2-1 Di
 It affected no match.
 
+Wrong points groups
+===================
+  Round  Match           Paired on  Really on  Why
+      2  Ann Lee vs Gus  3 vs 3     0 vs 3     Ann Lee's round 1 score was wrong
+      2  Bo vs Di        0 vs 0     3 vs 0     Bo's round 1 score was wrong
+      3  Eve vs Ann Lee  3 vs 0     6 vs 0     Eve's round 2 result was late
+
 Final places
 ============
   Place  Player   Points   OMW%    GW%   OGW%

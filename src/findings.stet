@@ -1,5 +1,5 @@
 // The report's sections on what the scorekeeping mistakes changed.
-import ./impact { Effect, effects_of }
+import ./impact { Effect, PointsGroup, effects_of, points_group }
 import ./layout { columns, describe, section }
 import ./pairing { Pairing }
 import ./scorecard { Scorecard, all_played }
@@ -59,4 +59,27 @@ fn effect_row(players: [Player], effect: Effect) -> List<Text> {
     describe(players, effect.played.pairing),
     "{players[effect.player].name} had {amount} {direction}",
   ]
+}
+
+pub fn wrong_groups(tournament: Tournament, cards: [Scorecard]) -> Text {
+  var rows: List<List<Text>> = [["Round", "Match", "Paired on", "Really on", "Why"]]
+  for played in all_played(tournament) {
+    groups = played.pairing.players().map(player => points_group(cards[player], played))
+    wrong = groups.filter(group => group.is_wrong())
+    if wrong.is_empty() { continue }
+
+    rows.push([
+      "{played.round}",
+      describe(tournament.players, played.pairing),
+      groups.map(group => "{group.paired_on}").join(" vs "),
+      groups.map(group => "{group.earned}").join(" vs "),
+      wrong.flat_map(group => reasons(tournament.players, group)).join("; "),
+    ])
+  }
+
+  section("Wrong points groups", [if rows.size == 1 { "None.\n" } else { columns(rows, [:right]) }])
+}
+
+fn reasons(players: [Player], group: PointsGroup) -> List<Text> {
+  group.causes.map(((round, cause)) => "{players[group.player].name}'s round {round} {cause.words}")
 }

@@ -66,3 +66,39 @@ pub fn effects_of(cards: [Scorecard], source: Played) -> List<Effect> {
 
   effects.sorted_by(effect => effect.played.round)
 }
+
+pub table Cause | words: Str {
+  wrong_score   | "score was wrong"
+  late_result   | "result was late"
+}
+
+// The points that a player was paired on, the points that the earlier rounds had really earned
+// them, and each round that was miscounted.
+pub data PointsGroup { player: PlayerId, paired_on: Int, earned: Int, causes: List<(Int, Cause)> }
+
+pub fn PointsGroup.is_wrong(self) -> Bool { @paired_on != @earned }
+
+pub fn points_group(card: Scorecard, played: Played) -> PointsGroup {
+  // A wrong points group never goes without a reason.
+  claim if result.is_wrong() { not result.causes.is_empty() }
+
+  draw = played.pairing.draw
+  earlier = card.before_round(played.round)
+  PointsGroup {
+    player: card.player,
+    paired_on: earlier.points(:at_draw(draw)),
+    earned: earlier.points(:final),
+    causes: earlier.played.filter_map(
+      each => (each.round, try miscount(each.pairing, card.player, draw))
+    ),
+  }
+}
+
+// Says why a match gave the player the wrong points at a draw, if it did.
+fn miscount(pairing: Pairing, player: PlayerId, draw: DrawId) -> Cause? {
+  if pairing.points_for(player, :at_draw(draw)) == pairing.points_for(player, :final) {
+    return none
+  }
+
+  if pairing.score_at(draw) is none { :late_result } else { :wrong_score }
+}

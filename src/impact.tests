@@ -73,3 +73,26 @@ test "two wrong scores can cancel out" {
   lines = [a_wins, second_draw, "result 2 C 2-0 A", third_draw, reversal, "reverse 2 A vs C"]
   expect affected(lines) == ["2: A vs C", "2: B (bye)", "3: C vs E"]
 }
+
+// Returns the group that A was drawn from for A's last match.
+fn last_group(lines: [Str]) -> (Int, Int, List<(Int, Cause)>) {
+  cards = scorecards(after_first_draw(lines))
+  group = points_group(cards[0], cards[0].played.last() else panic("A played in round 1"))
+  (group.paired_on, group.earned, group.causes)
+}
+
+test "a wrong score or a late result can put a player in the wrong group" {
+  expect last_group([a_wins, second_draw]) == (3, 3, [])
+  expect last_group([a_wins, second_draw, reversal]) == (3, 0, [(1, :wrong_score)])
+  expect last_group([second_draw, a_wins]) == (0, 3, [(1, :late_result)])
+}
+
+test "a late loss leaves a player in the right group" {
+  expect last_group([second_draw, "result 1 B 2-0 A"]) == (0, 0, [])
+}
+
+test "a late win can make up for a wrong one, which still affects the match" {
+  lines = [a_wins, second_draw, "pair 3\nmatch A vs D", reversal, "result 2 A 2-0 C"]
+  expect last_group(lines) == (3, 3, [(1, :wrong_score), (2, :late_result)])
+  expect affected(lines).has("3: A vs D")
+}

@@ -16,6 +16,7 @@ pub fn write(tournament: Tournament) -> Text {
   }
 
   sections.push(findings.corrected_scores(tournament, cards))
+  sections.push(findings.wrong_groups(tournament, cards))
   sections.push(final_places(tournament, cards))
   sections.join("\n")
 }
