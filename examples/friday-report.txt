@@ -80,6 +80,18 @@ Wrong points groups
       2  Bo vs Di        0 vs 0     3 vs 0     Bo's round 1 score was wrong
       3  Eve vs Ann Lee  3 vs 0     6 vs 0     Eve's round 2 result was late
 
+Changed places and tiebreaks
+============================
+With each score as it was first entered -> as it was corrected:
+   Place  Player   Points            OMW%             GW%            OGW%
+       1  Eve           9           44.44           85.71  46.23 -> 43.92
+       2  Gus           7  38.89 -> 55.56           76.19  40.74 -> 46.30
+  4 -> 3  Bo       4 -> 7           48.15  48.15 -> 59.26           47.62
+  3 -> 4  Cy            6           55.56  62.50 -> 55.56           53.97
+       5  Flo           3           83.33           42.86  74.11 -> 70.63
+       6  Ann Lee  3 -> 0  74.07 -> 85.19           33.33  70.02 -> 73.72
+       7  Di            0  55.56 -> 72.22           33.33  55.32 -> 57.41
+
 Final places
 ============
   Place  Player   Points   OMW%    GW%   OGW%

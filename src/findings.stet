@@ -1,8 +1,9 @@
 // The report's sections on what the scorekeeping mistakes changed.
 import ./impact { Effect, PointsGroup, effects_of, points_group }
-import ./layout { columns, describe, section }
+import ./layout { columns, describe, percent, section, standings_alignments, standings_headings }
 import ./pairing { Pairing }
 import ./scorecard { Scorecard, all_played }
+import ./standings { Standing, Tiebreak, rank }
 import ./tournament { Player, Tournament }
 
 pub fn corrected_scores(tournament: Tournament, cards: [Scorecard]) -> Text {
@@ -82,4 +83,42 @@ pub fn wrong_groups(tournament: Tournament, cards: [Scorecard]) -> Text {
 
 fn reasons(players: [Player], group: PointsGroup) -> List<Text> {
   group.causes.map(((round, cause)) => "{players[group.player].name}'s round {round} {cause.words}")
+}
+
+// Compares the final standings with those that the same matches would have given if nobody had
+// corrected a score.
+pub fn changed_standings(tournament: Tournament, cards: [Scorecard]) -> Text {
+  uncorrected = rank(cards, :first_entered).sorted_by(standing => standing.player)
+  var rows: List<List<Text>> = [standings_headings()]
+  for now in rank(cards, :final) {
+    was = uncorrected[now.player]
+    if not has_changed(was, now) { continue }
+
+    var row: List<Text> = [
+      change(was.place, now.place, place => "{place}"),
+      tournament.players[now.player].name,
+      change(was.points, now.points, points => "{points}"),
+    ]
+    row.append(Tiebreak.all.map(each => change(was.tiebreak(each), now.tiebreak(each), percent)))
+    rows.push(row)
+  }
+
+  body = if rows.size == 1 {
+    "None.\n"
+  } else {
+    "With each score as it was first entered -> as it was corrected:\n{columns(rows, standings_alignments)}"
+  }
+
+  section("Changed places and tiebreaks", [body])
+}
+
+fn has_changed(was: Standing, now: Standing) -> Bool {
+  was.place != now.place
+    or was.points != now.points
+    or Tiebreak.all.any(each => was.tiebreak(each) != now.tiebreak(each))
+}
+
+// This compares the values and not their text, so that rounding can't hide a change.
+fn change<T: Equal>(was: T, now: T, show: fn(T) -> Text) -> Text {
+  if was == now { show(now) } else { "{show(was)} -> {show(now)}" }
 }

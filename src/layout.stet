@@ -24,9 +24,15 @@ pub fn describe(players: [Player], pairing: Pairing, score: Score? = none) -> Te
 
 pub fn percent(rate: Fraction?) -> Text { rate?.percent() else "-" }
 
+pub const standings_alignments: List<Align> = [:right, :left, :right, :right, :right, :right]
+
+pub fn standings_headings() -> List<Text> {
+  first: List<Text> = ["Place", "Player", "Points"]
+  first + Tiebreak.all.map(tiebreak => "{tiebreak.heading}")
+}
+
 pub fn standings_table(players: [Player], standings: [Standing]) -> Text {
-  var rows: List<List<Text>> = [["Place", "Player", "Points"]]
-  rows[0].append(Tiebreak.all.map(tiebreak => "{tiebreak.heading}"))
+  var rows: List<List<Text>> = [standings_headings()]
   for standing in standings {
     player = players[standing.player]
     var row: List<Text> = ["{standing.place}", player.name, "{standing.points}"]
@@ -35,5 +41,5 @@ pub fn standings_table(players: [Player], standings: [Standing]) -> Text {
     rows.push(row)
   }
 
-  columns(rows, [:right, :left, :right, :right, :right, :right])
+  columns(rows, standings_alignments)
 }

@@ -19,7 +19,7 @@ pub data Pairing {
 }
 
 // Which of a match's scores to go by.
-pub type View = at_draw(DrawId) | final
+pub type View = at_draw(DrawId) | first_entered | final
 
 pub fn Pairing.survives(self) -> Bool { @scrapped_by is none }
 
@@ -35,6 +35,11 @@ pub fn Pairing.score_at(self, draw: DrawId) -> Score? {
   @entries.last_where(entry => entry.next_draw <= draw)?.score
 }
 
+fn Pairing.first_score(self) -> Score? {
+  if @opponent is none { return bye_score }
+  @entries.first()?.score
+}
+
 pub fn Pairing.final_score(self) -> Score? {
   if @opponent is none { return bye_score }
   @entries.last()?.score
@@ -48,6 +53,7 @@ pub fn Pairing.from_side_of(self, player: PlayerId, score: Score) -> Score {
 pub fn Pairing.score_for(self, player: PlayerId, view: View) -> Score? {
   score = match view {
     :at_draw(draw) => @score_at(draw)
+    :first_entered => @first_score()
     :final => @final_score()
   }
 

@@ -17,6 +17,7 @@ pub fn write(tournament: Tournament) -> Text {
 
   sections.push(findings.corrected_scores(tournament, cards))
   sections.push(findings.wrong_groups(tournament, cards))
+  sections.push(findings.changed_standings(tournament, cards))
   sections.push(final_places(tournament, cards))
   sections.join("\n")
 }

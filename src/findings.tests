@@ -1,0 +1,55 @@
+import ./scorecard { scorecards }
+import ./tournament { replay }
+
+// Replays these lines after a first draw that ends on line 6.
+fn after_first_draw(lines: Str) -> Tournament {
+  replay("enter Ann\nenter Bo\nenter Cy\npair 1\nmatch Ann vs Bo\nbye Cy\n{lines}")
+}
+
+test "a clean log has nothing to report" {
+  tournament = after_first_draw("result 1 Ann 2-0 Bo\npair 2\nmatch Ann vs Cy\nbye Bo")
+  cards = scorecards(tournament)
+  expect corrected_scores(tournament, cards).ends_with("=\nNone.\n")
+  expect wrong_groups(tournament, cards).ends_with("=\nNone.\n")
+  expect changed_standings(tournament, cards).ends_with("=\nNone.\n")
+}
+
+test "a score's history says which draws each wrong entry reached" {
+  tournament = after_first_draw("""
+    result 1 Ann 1-1 Bo
+    amend 1
+    pair 2
+    match Ann vs Cy
+    bye Bo
+    retract 1 Ann vs Bo
+    pair 3
+    result 1 Bo 0-2 Ann
+    """)
+  expect corrected_scores(tournament, scorecards(tournament)).ends_with("""
+    Round 1, Ann vs Bo:
+      line 7   Ann 1-1 Bo  in force at 1 draw: line 9
+      line 12  retracted
+      line 14  Ann 2-0 Bo
+    It affected:
+      Round 2  Ann vs Cy  Ann had 2 points too few
+      Round 2  Bo (bye)   Bo had 1 point too many
+
+    """)
+}
+
+test "a correction changes the tiebreaks of a player who wasn't in the match" {
+  tournament = after_first_draw("""
+    result 1 Ann 2-0 Bo
+    pair 2
+    match Ann vs Cy
+    result 2 Cy 2-0 Ann
+    reverse 1 Ann vs Bo
+    enter Di
+    """)
+  expect changed_standings(tournament, scorecards(tournament)).lines()[3..] == [
+    "   Place  Player  Points             OMW%              GW%             OGW%",
+    "       1  Cy           6   50.00 -> 33.33           100.00   50.00 -> 33.33",
+    "  3 -> 2  Bo      0 -> 3   50.00 -> 33.33  33.33 -> 100.00   50.00 -> 33.33",
+    "  2 -> 3  Ann     3 -> 0  66.67 -> 100.00   50.00 -> 33.33  66.67 -> 100.00",
+  ]
+}
