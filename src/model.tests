@@ -1,0 +1,231 @@
+// Runs careless tournaments on a plain model, and compares the printed report with what the model
+// saw. The model shares no code with the program. It overwrites scores, deletes scrapped matches
+// and copies the whole scoresheet at each draw, where the program works back from a history.
+import random { Rng }
+import ./report
+import ./tournament { replay }
+
+const max_rounds = 4
+const max_players = 8
+
+const games: List<(Int, Int, Int)> = [
+  (2, 0, 0),
+  (2, 1, 0),
+  (0, 2, 0),
+  (1, 2, 0),
+  (1, 1, 1),
+  (1, 0, 1),
+  (0, 0, 0),
+]
+
+// This stands for 100%. Every rate of up to 12 games, and every mean of up to 4, is then whole.
+const whole = 3 * 27_720 * 12
+const no_rate = -1
+
+// A bye has one player. `sheet` is the position of the scoresheet that the match was drawn from.
+data Match { id: Int, round: Int, players: List<Int>, score: (Int, Int, Int)?, sheet: Int }
+
+data Model {
+  log: List<Text> = [],
+  is_active: List<Bool> = [],
+  round: Int = 0,
+  matches: List<Match> = [],
+  sheets: List<List<Match>> = [],
+  standings_at_draws: List<Text> = [],
+}
+
+fn score_text(score: (Int, Int, Int)) -> Text {
+  "{score.0}-{score.1}" + if score.2 > 0 { "-{score.2}" } else { "" }
+}
+
+fn scores_of(sheet: [Match], player: Int) -> List<(Int, Int, Int)> {
+  sheet.filter(each => each.players.has(player)).filter_map(each => {
+    (won, lost, tied) = try each.score
+    if each.players[0] == player { (won, lost, tied) } else { (lost, won, tied) }
+  })
+}
+
+fn points(sheet: [Match], player: Int) -> Int {
+  scores = scores_of(sheet, player)
+  3 * scores.count(score => score.0 > score.1) + scores.count(score => score.0 == score.1)
+}
+
+fn rate(earned: Int, played: Int) -> Int {
+  if played == 0 { no_rate } else { max(whole / 3, whole * earned / (3 * played)) }
+}
+
+fn match_rate(sheet: [Match], player: Int) -> Int {
+  rate(points(sheet, player), scores_of(sheet, player).size)
+}
+
+fn game_rate(sheet: [Match], player: Int) -> Int {
+  scores = scores_of(sheet, player)
+  rate(scores.sum(score => 3 * score.0 + score.2), scores.sum(score => score.0 + score.1 + score.2))
+}
+
+fn average(rates: [Int]) -> Int {
+  known = rates.filter(each => each != no_rate)
+  if known.is_empty() { no_rate } else { known.sum() / known.size }
+}
+
+// Returns the player's points, and then the three tiebreaks.
+fn merit(sheet: [Match], player: Int) -> List<Int> {
+  finished = sheet.filter(each => each.players.has(player) and each.score is not none)
+  opponents = finished.flat_map(each => each.players.filter(other => other != player))
+  [
+    points(sheet, player),
+    average(opponents.map(other => match_rate(sheet, other))),
+    game_rate(sheet, player),
+    average(opponents.map(other => game_rate(sheet, other))),
+  ]
+}
+
+fn percent(share: Int) -> Text {
+  hundredths = (share * 10_000 + whole / 2) / whole
+  if share == no_rate { "-" } else { "{hundredths / 100}.{(hundredths % 100).zero_pad(2)}" }
+}
+
+fn Model.standings(self, sheet: [Match]) -> List<Text> {
+  merits = List.filled_by(@is_active.size, player => merit(sheet, player))
+  var rows = List<Text>()
+  for player, own in merits {
+    place = 1 + merits.count(other => other > own)
+    status = if @is_active[player] { "" } else { " withdrawn" }
+    rows.push("{place} P{player} {own[0]} {own[1..].map(percent).join(" ")}{status}")
+  }
+
+  rows.sorted()
+}
+
+fn Model.enter_or_withdraw(edit self, edit rng: Rng) {
+  player = rng.below(min(@is_active.size + 1, max_players))
+  if player == @is_active.size { @is_active.push(false) }
+  @is_active[player] = not @is_active[player]
+  @log.push("{if @is_active[player] { "enter" } else { "withdraw" }} P{player}")
+}
+
+fn Model.draw(edit self, edit rng: Rng, is_amendment: Bool) {
+  round = @round
+  @log.push("{if is_amendment { "amend" } else { "pair" }} {round}")
+  sheet = @matches.filter(each => each.round < round)
+  if round > 1 { @standings_at_draws.append(@standings(sheet)) }
+  if not is_amendment { @matches = sheet }
+  @sheets.push(sheet)
+
+  var waiting = List<Int>()
+  for player, is_active in @is_active {
+    if is_active and (not is_amendment or rng.below(2) == 0) { waiting.push(player) }
+  }
+
+  rng.shuffle(edit waiting)
+  for players in waiting.chunks(2) {
+    @matches.retain(each => each.round < round or not players.any(one => each.players.has(one)))
+    @log.push(if players is [a, b] { "match P{a} vs P{b}" } else { "bye P{players[0]}" })
+    score: (Int, Int, Int)? = if players.size == 1 { (2, 0, 0) } else { none }
+    @matches.push(Match { id: @log.size, round, players, score, sheet: @sheets.size - 1 })
+  }
+}
+
+fn Model.change_score(edit self, edit rng: Rng, at: Int) {
+  edit played = @matches[at]
+  [a, b] = played.players else return
+  (won, lost, tied) = games[rng.below(games.size)]
+  slip = if rng.below(2) == 0 {
+    "{played.round} P{a} {score_text((won, lost, tied))} P{b}"
+  } else {
+    "{played.round} P{b} {score_text((lost, won, tied))} P{a}"
+  }
+
+  match (played.score, rng.below(4)) {
+    (some(_), 0) => {
+      @log.push("retract {played.round} P{b} vs P{a}")
+      played.score = none
+    }
+    (some(was), 1) => {
+      @log.push("reverse {played.round} P{a} vs P{b}")
+      played.score = (was.1, was.0, was.2)
+    }
+    (was, _) => {
+      @log.push("{if was is none { "result" } else { "correct" }} {slip}")
+      played.score = (won, lost, tied)
+    }
+  }
+}
+
+fn careless_tournament(seed: u64) -> Model {
+  var rng = random.new(seed), model = Model {}
+  for player in 0..2 + rng.below(max_players - 2) {
+    model.log.push("enter P{player}")
+    model.is_active.push(true)
+  }
+
+  for round in 1..=max_rounds {
+    model.round = round
+    model.draw(edit rng, false)
+    for _ in 0..rng.below(6) {
+      match rng.below(8) {
+        0 => model.enter_or_withdraw(edit rng)
+        1 => model.draw(edit rng, false)
+        2 => model.draw(edit rng, true)
+        else => for at in 0..model.matches.size {
+          odds = if model.matches[at].score is none { 2 } else { 6 }
+          if rng.below(odds) == 0 { model.change_score(edit rng, at) }
+        }
+      }
+    }
+  }
+
+  model
+}
+
+// Would putting right the scores on the sheet have changed either player's points?
+fn Model.is_affected(self, played: Match) -> Bool {
+  sheet = @sheets[played.sheet]
+  mended = @matches.filter(now => sheet.any(was => was.id == now.id and was.score is not none))
+  played.players.any(player => points(sheet, player) != points(mended, player))
+}
+
+fn title(played: Match, between: Str) -> Text {
+  if played.players is [a, b] { "P{a} {between} P{b}" } else { "P{played.players[0]} (bye)" }
+}
+
+fn Model.wrong_groups(self) -> List<Text> {
+  @matches.filter_map(played => {
+    earlier = @matches.filter(each => each.round < played.round)
+    shown = played.players.map(player => "{points(@sheets[played.sheet], player)}").join(" vs ")
+    real = played.players.map(player => "{points(earlier, player)}").join(" vs ")
+    if shown == real { none } else { "{played.round} {title(played, "vs")} {shown} {real}" }
+  })
+}
+
+// Returns the rows under each heading that has these words, cut to their first `cells` columns.
+fn rows_under(printed: Str, words: Str, cells: Size = 7) -> List<Text> {
+  var rows = List<Text>(), is_inside = false
+  for line in printed.lines() {
+    if line.starts_with("=") or line.contains("Place  ") or line.contains("Paired on") { continue }
+    if not line.starts_with(" ") {
+      is_inside = line.contains(words)
+    } else if is_inside {
+      row = line.split_text("  ").map(cell => cell.trim()).filter(cell => not cell.is_empty())
+      rows.push(row.first_items(cells).join(" "))
+    }
+  }
+
+  rows
+}
+
+test "the report agrees with a plain model" (seed: u64) {
+  model = careless_tournament(seed)
+  printed = report.write(replay(model.log.join("\n")))
+
+  expect rows_under(printed, "on these standings") == model.standings_at_draws
+  expect rows_under(printed, "Played:", cells: 1)
+    == model.matches.map(played => title(played, played.score.map(score_text) else "vs"))
+  expect rows_under(printed, "Played:").map(row => row.contains("AFFECTED"))
+    == model.matches.map(played => model.is_affected(played))
+  affected = model.matches.filter(played => model.is_affected(played))
+  expect Set.of(rows_under(printed, "It affected:", cells: 2))
+    == Set.of(affected.map(played => "Round {played.round} {title(played, "vs")}"))
+  expect rows_under(printed, "Wrong points groups", cells: 4) == model.wrong_groups()
+  expect rows_under(printed, "Final places") == model.standings(model.matches)
+}
