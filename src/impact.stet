@@ -41,6 +41,9 @@ pub fn is_affected(cards: [Scorecard], played: Played) -> Bool {
     }
   }
 
+  // Results that were merely late never cast doubt on a match.
+  claim if cards.all(card => card.played.all(each => each.pairing.entries.size <= 1)) { not result }
+
   played.pairing.players().any(player => was_misplaced(cards[player], played))
 }
 

@@ -20,6 +20,15 @@ pub spec fn has_same_matches(a: Round, b: Round) -> Bool {
   }
 }
 
+// Every pairing of `was` is still in `now`, with the same score at each of the first `draws` draws.
+pub spec fn keeps_past_scores(was: Round, now: Round, draws: Int) -> Bool {
+  was.pairings.size <= now.pairings.size and every at, pairing in was.pairings {
+    every draw: DrawId {
+      if draw < draws { now.pairings[at].score_at(draw) == pairing.score_at(draw) }
+    }
+  }
+}
+
 pub fn Round.new() -> Round { Round { pairings: [] } }
 
 pub fn Round.is_seated(self, player: PlayerId) -> Bool {
@@ -75,6 +84,7 @@ pub fn Round.find_match(self, player: PlayerId, opponent: PlayerId) -> Int? {
 pub fn Round.record(edit self, at: Int, entry: Entry) {
   require 0 <= at < @pairings.size
   claim has_same_matches(self, old self)
+  claim keeps_past_scores(old self, self, entry.next_draw)
 
   @pairings[at].entries.push(entry)
 }

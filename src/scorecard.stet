@@ -23,6 +23,20 @@ pub fn scorecards(tournament: Tournament) -> List<Scorecard> {
 }
 
 fn Scorecard.new(tournament: Tournament, player: PlayerId) -> Scorecard {
+  // The card has each of the player's surviving matches and byes, once, and nothing else.
+  claim every at, round in tournament.rounds {
+    if round.pairing_of(player) is some(pairing) {
+      result.played.has(Played { round: at + 1, pairing })
+    }
+  }
+
+  claim every each in result.played {
+    tournament.rounds.get(each.round - 1) is some(round)
+      and round.pairing_of(player) == each.pairing
+  }
+
+  claim every at in 1..result.played.size { result.played[at - 1].round < result.played[at].round }
+
   var played = List<Played>()
   for at, round in tournament.rounds {
     if round.pairing_of(player) is some(pairing) { played.push(Played { round: at + 1, pairing }) }

@@ -2,7 +2,7 @@
 import unicode
 import ./events { DrawKind, Event, Name, ScoreChange, ScoreLine }
 import ./pairing { DrawId, Entry, Pairing, PlayerId }
-import ./round { Round, has_same_matches }
+import ./round { Round, has_same_matches, keeps_past_scores }
 import ./score { Score }
 
 pub data Player { name: Name, is_withdrawn: Bool = false }
@@ -72,6 +72,10 @@ fn Tournament.apply(edit self, line: Int, event: Event) {
     @rounds.size == old @rounds.size
       and every at in 0..@rounds.size { has_same_matches(@rounds[at], (old @rounds)[at]) }
   }
+
+  // No line changes which scores were in force at a draw that has already been made.
+  claim @rounds.size >= old @rounds.size
+    and every at, was in old @rounds { keeps_past_scores(was, @rounds[at], old @draws.size) }
 
   if event is not :seat(_, _) { @open_draw = none }
   match event {
