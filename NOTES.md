@@ -27,3 +27,24 @@ SPEC.md is a short brief. These are the choices that it left open, for the owner
 5. Final places count each surviving match once, at its last score, and nobody is placed below a
    player who has fewer points.
 6. A log that can't be replayed is refused, with the line at fault. No line is silently skipped.
+
+## Other rules
+- A match's last score is taken as the true one. If a correction is undone, it was the mistake.
+- A score that's retracted for good counts as corrected. A match with no score counts for nothing,
+  in points or in tiebreaks, and the final places are then called provisional.
+- If a player's wrong scores cancel out at a draw, they don't affect that player's match.
+- A scrapped match is never marked as affected, or listed under the corrected scores. A slip for one
+  is accepted, and only changes the score that's shown beside it.
+- The standings at a draw count only earlier rounds, even if its own round has some results.
+- Being paired up or down on the right points isn't a wrong points group.
+- A result is called late if a later round was paired before it was first entered.
+- Changed places and tiebreaks compare the final standings with those that the same matches would
+  give at their first scores.
+- Tiebreaks are compared exactly, so two that print alike can differ. A missing one ranks last.
+- A match with as many games won as lost, even 0-0, is tied. There's no double loss.
+- Rounds are paired in order from 1, and only the latest can be paired again or amended.
+- A draw that seats someone twice is refused. One that seats a withdrawn player, or leaves out an
+  active one, is accepted as what happened, and the report points it out unless a later draw mends
+  it. Nobody gets a bye or a forfeit that isn't in the log.
+- Repeating the score that's in force changes nothing. A second `result` with another score is
+  refused, and so is changing a score that isn't there, or entering or withdrawing twice in a row.
