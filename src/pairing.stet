@@ -26,6 +26,8 @@ pub fn Pairing.survives(self) -> Bool { @scrapped_by is none }
 pub fn Pairing.seats(self, player: PlayerId) -> Bool { @player == player or @opponent == player }
 
 pub fn Pairing.players(self) -> List<PlayerId> {
+  claim every player: PlayerId { result.has(player) == @seats(player) }
+
   if @opponent is some(opponent) { [@player, opponent] } else { [@player] }
 }
 

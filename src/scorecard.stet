@@ -19,6 +19,11 @@ pub fn all_played(tournament: Tournament) -> List<Played> {
 
 // Returns every player's scorecard, in the order of their ids.
 pub fn scorecards(tournament: Tournament) -> List<Scorecard> {
+  claim result.size == tournament.players.size
+  claim every player, card in result {
+    card.player == player and card == Scorecard(tournament, player)
+  }
+
   List.filled_by(tournament.players.size, player => Scorecard(tournament, player))
 }
 
