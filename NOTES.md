@@ -48,3 +48,5 @@ SPEC.md is a short brief. These are the choices that it left open, for the owner
   it. Nobody gets a bye or a forfeit that isn't in the log.
 - Repeating the score that's in force changes nothing. A second `result` with another score is
   refused, and so is changing a score that isn't there, or entering or withdrawing twice in a row.
+- Lines end with LF or CR LF. Any other line break between two words, such as a lone CR, is refused,
+  even in a comment.

@@ -23,6 +23,7 @@ pub type Event =
 
 pub table SyntaxError | message: Str {
   not_utf8            | "the line isn't UTF-8"
+  inner_line_break    | "expected each line to end with LF or CR LF, but found another line break"
   control_character   | "the line has a control character"
   unknown_event       | "expected enter, withdraw, pair, amend, match, bye, result, correct, reverse or retract"
   missing_name        | "expected a player's name"
@@ -35,6 +36,9 @@ pub table SyntaxError | message: Str {
 // Returns none for a line that's blank or has only a comment.
 pub fn parse(line: [u8]) -> Event? {
   text = line.utf8() else fail SyntaxError.not_utf8
+
+  // These count as spaces, so the lines after one would vanish into a comment or a name.
+  if unicode.trim(text).chars.any(is_line_break) { fail SyntaxError.inner_line_break }
   all_words = unicode.words(text)
 
   // Only a # that begins a word starts a comment, since a handle such as Ann#42 has one inside.
@@ -101,6 +105,8 @@ fn parse_name(words: [Str]) -> Name {
 
   words.join(" ")
 }
+
+fn is_line_break(char: Char) -> Bool { char is '\n'..='\r' | '\u{85}' | '\u{2028}' | '\u{2029}' }
 
 fn is_versus(word: Str) -> Bool { word.equals_no_case_ascii("vs") }
 

@@ -64,3 +64,11 @@ test "a log with any line out of place is replayed or refused" {
   lines.insert(each(0..43), moved)
   expect_report_or_refusal(lines.join("\n"))
 }
+
+test "a bad line is refused by its number, wherever it is" {
+  var lines = friday.lines()
+  at = each(0..44)
+  lines.insert(at, each("resign Bo", "withdraw Zed", "result 9 Bo 2-0 Cy"))
+  expect replay(lines.join(each("\n", "\r\n"))) fails tournament.BadLine { line, .. }
+    and line == at + 1
+}

@@ -76,6 +76,13 @@ test "reads a log that was saved on Windows" {
     == ["Ann", "Bo"]
 }
 
+test "another kind of line break can't hide a line in a comment or a name" {
+  line_break = each("\r", "\u{b}", "\u{c}", "\u{85}", "\u{2028}", "\u{2029}")
+  expect refusal("{each("# note", "enter Flo")}{line_break}withdraw Bo")
+    == "10: expected each line to end with LF or CR LF, but found another line break"
+  expect refusal("{line_break}withdraw Bo # note{line_break}\r\n") == "accepted"
+}
+
 test "refuses a line that can't have happened" {
   expect refusal("\n# note\nenter") == "12: expected a player's name"
   expect refusal(each("bye Zed", "withdraw Zed", "result 1 Ann 2-0 Zed"))
