@@ -5,6 +5,8 @@ import ./score { Score }
 // A player's name as it was typed, with one space between its words.
 pub type Name = Text
 
+pub type RoundNumber = Int where it >= 1
+
 // A full draw replaces all of its round's tables. An amendment replaces only the tables of the
 // players whom it seats.
 pub type DrawKind = full | amendment
@@ -12,12 +14,12 @@ pub type DrawKind = full | amendment
 // A score in a change is from the side of the player who is named first.
 pub type ScoreChange = result(Score) | correct(Score) | reverse | retract
 
-pub data ScoreLine { round: Int, player: Name, opponent: Name, change: ScoreChange }
+pub data ScoreLine { round: RoundNumber, player: Name, opponent: Name, change: ScoreChange }
 
 pub type Event =
   | enter(Name)
   | withdraw(Name)
-  | draw(kind: DrawKind, round: Int)
+  | draw(kind: DrawKind, round: RoundNumber)
   | seat(player: Name, opponent: Name?)  // A bye has no opponent.
   | score(ScoreLine)
 
@@ -110,7 +112,7 @@ fn is_line_break(char: Char) -> Bool { char is '\n'..='\r' | '\u{85}' | '\u{2028
 
 fn is_versus(word: Str) -> Bool { word.equals_no_case_ascii("vs") }
 
-fn parse_round(words: [Str]) -> Int {
+fn parse_round(words: [Str]) -> RoundNumber {
   if words is [word] and word.parse_digits(10) is some(round) and round >= 1 { return round }
   fail SyntaxError.bad_round
 }

@@ -29,6 +29,30 @@ pub spec fn keeps_past_scores(was: Round, now: Round, draws: Int) -> Bool {
   }
 }
 
+// The pairing after a draw has scrapped it. One that was scrapped already stays as it was.
+spec fn scrapped(pairing: Pairing, draw: DrawId) -> Pairing {
+  if pairing.scrapped_by is none { Pairing { ..pairing, scrapped_by: draw } } else { pairing }
+}
+
+// The draw has scrapped every table, and changed nothing else.
+pub spec fn is_all_scrapped(was: Round, now: Round, draw: DrawId) -> Bool {
+  now.pairings.size == was.pairings.size
+    and every at, pairing in was.pairings { now.pairings[at] == scrapped(pairing, draw) }
+}
+
+// The round has one new table. Those that earlier draws gave its players are scrapped, and no
+// other.
+pub spec fn is_table_added(was: Round, now: Round, added: Pairing) -> Bool {
+  now.pairings.size == was.pairings.size + 1
+    and now.pairings[was.pairings.size] == added
+    and every at, pairing in was.pairings {
+      shares_player =
+        pairing.seats(added.player) or added.opponent is some(other) and pairing.seats(other)
+      is_replaced = shares_player and pairing.draw < added.draw
+      now.pairings[at] == if is_replaced { scrapped(pairing, added.draw) } else { pairing }
+    }
+}
+
 pub fn Round.new() -> Round { Round { pairings: [] } }
 
 pub fn Round.is_seated(self, player: PlayerId) -> Bool {
@@ -64,6 +88,8 @@ pub fn Round.seat(edit self, draw: DrawId, player: PlayerId, opponent: PlayerId?
 }
 
 pub fn Round.scrap_all(edit self, draw: DrawId) {
+  claim is_all_scrapped(old self, self, draw)
+
   for edit pairing in @pairings {
     if pairing.survives() { pairing.scrapped_by = draw }
   }
@@ -71,6 +97,11 @@ pub fn Round.scrap_all(edit self, draw: DrawId) {
 
 // Scraps the match or bye that an earlier draw gave the player, if there is one.
 pub fn Round.unseat(edit self, draw: DrawId, player: PlayerId) {
+  claim @pairings.size == old @pairings.size
+  claim every at, was in old @pairings {
+    @pairings[at] == if was.seats(player) and was.draw < draw { scrapped(was, draw) } else { was }
+  }
+
   edit pairing = @pairings.first_where(each => holds(each, player)) else return
   if pairing.draw < draw { pairing.scrapped_by = draw }
 }

@@ -1,8 +1,10 @@
 // Replays the log's events, and keeps all that happened, including what was later undone.
+part event_rules
+
 import unicode
-import ./events { DrawKind, Event, Name, ScoreChange, ScoreLine }
+import ./events { DrawKind, Event, Name, RoundNumber, ScoreChange, ScoreLine }
 import ./pairing { DrawId, Entry, Pairing, PlayerId }
-import ./round { Round, has_same_matches, keeps_past_scores }
+import ./round { Round, has_same_matches, is_all_scrapped, is_table_added, keeps_past_scores }
 import ./score { Score }
 
 pub data Player { name: Name, is_withdrawn: Bool = false }
@@ -21,6 +23,13 @@ pub type Tournament {
   ids: Map<Text, PlayerId> = Map(),
   open_draw: DrawId? = none,  // This is the draw whose tables are being listed.
 }
+  // A name finds the player who entered under it, and nobody else.
+  claim every key, id in @ids {
+    id < @players.size and unicode.name_key(@players[id].name) == key
+  }
+  claim every id, player in @players { @ids.get(unicode.name_key(player.name)) == id }
+  // Tables only ever go to the latest draw.
+  claim if @open_draw is some(draw) { draw == @draws.size - 1 and @rounds.size > 0 }
 
 type Refusal =
   | not_entered(Name)
@@ -77,6 +86,11 @@ fn Tournament.apply(edit self, line: Int, event: Event) {
   claim @rounds.size >= old @rounds.size
     and every at, was in old @rounds { keeps_past_scores(was, @rounds[at], old @draws.size) }
 
+  claim if succeeds and event is :draw(kind, round) { is_drawn(old self, self, line, kind, round) }
+  claim if succeeds and event is :seat(player, opponent) {
+    is_seated(old self, self, player, opponent)
+  }
+
   if event is not :seat(_, _) { @open_draw = none }
   match event {
     :enter(name) => @enter(name)
@@ -109,7 +123,10 @@ fn Tournament.withdraw(edit self, name: Str) {
   @players[id].is_withdrawn = true
 }
 
-fn Tournament.start_draw(edit self, line: Int, kind: DrawKind, round: Int) {
+fn Tournament.start_draw(edit self, line: Int, kind: DrawKind, round: RoundNumber) {
+  claim succeeds == (round == old @rounds.size or kind is :full and round == old @rounds.size + 1)
+  claim if succeeds { is_drawn(old self, self, line, kind, round) }
+
   draw = @draws.size
   latest = @rounds.size
   if round < latest { fail Refusal.round_is_over(round) }
@@ -126,6 +143,8 @@ fn Tournament.start_draw(edit self, line: Int, kind: DrawKind, round: Int) {
 }
 
 fn Tournament.seat(edit self, name: Str, opponent_name: Name?) {
+  claim if succeeds { is_seated(old self, self, name, opponent_name) }
+
   draw = @open_draw else fail Refusal.no_open_draw
   player = @id_of(name)
   opponent = opponent_name.map(other => @id_of(other))
