@@ -37,6 +37,54 @@ spec fn is_seated(was: Tournament, now: Tournament, name: Str, opponent_name: Na
     })
 }
 
+// A score goes to the latest match between the two players in the round that it names. No other
+// match changes.
+spec fn is_scored(was: Tournament, now: Tournament, line: Int, entered: ScoreLine) -> Bool {
+  player = was.player_named(entered.player) else return false
+  opponent = was.player_named(entered.opponent) else return false
+  if not changes_only_round(was, now, entered.round - 1) { return false }
+
+  before = was.rounds[entered.round - 1].pairings
+  after = now.rounds[entered.round - 1].pairings
+  at = before.find_last_where(pairing => is_between(pairing, player, opponent)) else return false
+  after.size == before.size
+    and (every other, pairing in before { other == at or after[other] == pairing })
+    and follows_change(before[at], after[at], player, entered.change)
+    and is_logged(before[at], after[at], line, was.draws.size)
+}
+
+// The player who is named first gets the games that are written first.
+spec fn follows_change(
+  was: Pairing,
+  now: Pairing,
+  first_named: PlayerId,
+  change: ScoreChange,
+) -> Bool {
+  score = now.final_score() else return change is :retract
+  match change {
+    :result(written) | :correct(written) => if first_named == was.player {
+      score == written
+    } else {
+      is_mirror(score, written)
+    }
+    :reverse => was.final_score() is some(earlier) and is_mirror(score, earlier)
+    :retract => false
+  }
+}
+
+spec fn is_mirror(a: Score, b: Score) -> Bool {
+  a.won == b.lost and a.lost == b.won and a.tied == b.tied
+}
+
+// A new score adds one entry, which only later draws can use. A repeated one adds none.
+spec fn is_logged(was: Pairing, now: Pairing, line: Int, draws: Int) -> Bool {
+  if now.final_score() == was.final_score() { return now.entries == was.entries }
+  now.entries.last() is some(entry)
+    and now.entries == was.entries + [entry]
+    and entry.line == line
+    and entry.next_draw == draws
+}
+
 spec fn changes_only_round(was: Tournament, now: Tournament, changed: Int) -> Bool {
   now.rounds.size == was.rounds.size
     and 0 <= changed < was.rounds.size

@@ -31,8 +31,23 @@ pub fn Pairing.players(self) -> List<PlayerId> {
   if @opponent is some(opponent) { [@player, opponent] } else { [@player] }
 }
 
+// The entry at this position was the last one before the draw.
+pub spec fn Pairing.is_in_force(self, at: Int, draw: DrawId) -> Bool {
+  @entries.get(at) is some(entry)
+    and entry.next_draw <= draw
+    and every later in at + 1..@entries.size { @entries[later].next_draw > draw }
+}
+
 // Returns the score that was in force when a draw was made.
 pub fn Pairing.score_at(self, draw: DrawId) -> Score? {
+  claim if @opponent is not none and @entries.all(entry => entry.next_draw > draw) {
+    result is none
+  }
+
+  claim every at, entry in @entries {
+    if @opponent is not none and @is_in_force(at, draw) { result == entry.score }
+  }
+
   if @opponent is none { return bye_score }
   @entries.last_where(entry => entry.next_draw <= draw)?.score
 }
@@ -62,8 +77,29 @@ pub fn Pairing.score_for(self, player: PlayerId, view: View) -> Score? {
   @from_side_of(player, try score)
 }
 
+// The points that a table's score gives to the player on one side of it.
+spec fn worth(score: Score?, is_first_player: Bool) -> Int {
+  games = score else return 0
+  if games.won == games.lost {
+    1
+  } else if (games.won > games.lost) == is_first_player {
+    3
+  } else {
+    0
+  }
+}
+
 // A match that has no score is worth nothing to either player.
 pub fn Pairing.points_for(self, player: PlayerId, view: View) -> Points {
+  claim if @opponent is none and player == @player { result == 3 }
+  claim if @opponent is not none {
+    result == match view {
+      :at_draw(draw) => worth(@score_at(draw), player == @player)
+      :first_entered => worth(@entries.first()?.score, player == @player)
+      :final => worth(@entries.last()?.score, player == @player)
+    }
+  }
+
   @score_for(player, view)?.points() else 0
 }
 

@@ -6,11 +6,21 @@ pub type Round { pub readonly pairings: List<Pairing> }
   claim every player: PlayerId { @pairings.count(pairing => holds(pairing, player)) <= 1 }
   // Nobody plays against themselves.
   claim every pairing in @pairings { pairing.opponent != pairing.player }
+  // A player's surviving table is the last one that they were given.
+  claim every at, pairing in @pairings {
+    every earlier in 0..at {
+      not (@pairings[earlier].survives() and share_player(@pairings[earlier], pairing))
+    }
+  }
 
 pub data AlreadySeated { player: PlayerId }
 
 fn holds(pairing: Pairing, player: PlayerId) -> Bool {
   pairing.survives() and pairing.seats(player)
+}
+
+spec fn share_player(a: Pairing, b: Pairing) -> Bool {
+  a.seats(b.player) or b.opponent is some(other) and a.seats(other)
 }
 
 // The same people met, from the same draws, and the same pairings survive. Only scores may differ.
@@ -46,11 +56,13 @@ pub spec fn is_table_added(was: Round, now: Round, added: Pairing) -> Bool {
   now.pairings.size == was.pairings.size + 1
     and now.pairings[was.pairings.size] == added
     and every at, pairing in was.pairings {
-      shares_player =
-        pairing.seats(added.player) or added.opponent is some(other) and pairing.seats(other)
-      is_replaced = shares_player and pairing.draw < added.draw
+      is_replaced = share_player(pairing, added) and pairing.draw < added.draw
       now.pairings[at] == if is_replaced { scrapped(pairing, added.draw) } else { pairing }
     }
+}
+
+pub spec fn is_between(pairing: Pairing, a: PlayerId, b: PlayerId) -> Bool {
+  pairing.player == a and pairing.opponent == b or pairing.player == b and pairing.opponent == a
 }
 
 pub fn Round.new() -> Round { Round { pairings: [] } }
@@ -108,6 +120,13 @@ pub fn Round.unseat(edit self, draw: DrawId, player: PlayerId) {
 
 // Returns the position of the latest match between two players, even if it was scrapped.
 pub fn Round.find_match(self, player: PlayerId, opponent: PlayerId) -> Int? {
+  claim result == @pairings.find_last_where(pairing => is_between(pairing, player, opponent))
+
+  // A scrapped match never takes the score of one that survives.
+  claim every at, pairing in @pairings {
+    if pairing.survives() and is_between(pairing, player, opponent) { result == at }
+  }
+
   if player == opponent { return none }
   @pairings.find_last_where(pairing => pairing.seats(player) and pairing.seats(opponent))
 }
@@ -116,6 +135,9 @@ pub fn Round.record(edit self, at: Int, entry: Entry) {
   require 0 <= at < @pairings.size
   claim has_same_matches(self, old self)
   claim keeps_past_scores(old self, self, entry.next_draw)
+  claim every other, was in old @pairings {
+    @pairings[other].entries == if other == at { was.entries + [entry] } else { was.entries }
+  }
 
   @pairings[at].entries.push(entry)
 }

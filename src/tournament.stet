@@ -4,7 +4,9 @@ part event_rules
 import unicode
 import ./events { DrawKind, Event, Name, RoundNumber, ScoreChange, ScoreLine }
 import ./pairing { DrawId, Entry, Pairing, PlayerId }
-import ./round { Round, has_same_matches, is_all_scrapped, is_table_added, keeps_past_scores }
+import ./round {
+  Round, has_same_matches, is_all_scrapped, is_between, is_table_added, keeps_past_scores,
+}
 import ./score { Score }
 
 pub data Player { name: Name, is_withdrawn: Bool = false }
@@ -91,6 +93,8 @@ fn Tournament.apply(edit self, line: Int, event: Event) {
     is_seated(old self, self, player, opponent)
   }
 
+  claim if succeeds and event is :score(entered) { is_scored(old self, self, line, entered) }
+
   if event is not :seat(_, _) { @open_draw = none }
   match event {
     :enter(name) => @enter(name)
@@ -158,6 +162,8 @@ fn Tournament.seat(edit self, name: Str, opponent_name: Name?) {
 }
 
 fn Tournament.change_score(edit self, line: Int, entered: ScoreLine) {
+  claim if succeeds { is_scored(old self, self, line, entered) }
+
   player = @id_of(entered.player)
   opponent = @id_of(entered.opponent)
   edit round = @rounds.get(entered.round - 1) else fail Refusal.not_paired(entered.round)
