@@ -21,6 +21,9 @@ pub data Pairing {
 // Which of a match's scores to go by.
 pub type View = at_draw(DrawId) | first_entered | final
 
+// How a match or a bye went for one of its players.
+pub data Outcome { opponent: PlayerId?, score: Score }
+
 pub fn Pairing.survives(self) -> Bool { @scrapped_by is none }
 
 pub fn Pairing.seats(self, player: PlayerId) -> Bool { @player == player or @opponent == player }
@@ -67,7 +70,7 @@ pub fn Pairing.from_side_of(self, player: PlayerId, score: Score) -> Score {
   if player == @player { score } else { score.flipped() }
 }
 
-pub fn Pairing.score_for(self, player: PlayerId, view: View) -> Score? {
+fn Pairing.score_for(self, player: PlayerId, view: View) -> Score? {
   score = match view {
     :at_draw(draw) => @score_at(draw)
     :first_entered => @first_score()
@@ -103,6 +106,8 @@ pub fn Pairing.points_for(self, player: PlayerId, view: View) -> Points {
   @score_for(player, view)?.points() else 0
 }
 
-pub fn Pairing.opponent_of(self, player: PlayerId) -> PlayerId? {
-  if player == @player { @opponent } else { @player }
+// Returns none if the match has no score.
+pub fn Pairing.outcome_for(self, player: PlayerId, view: View) -> Outcome? {
+  opponent = if player == @player { @opponent } else { @player }
+  Outcome { opponent, score: try @score_for(player, view) }
 }

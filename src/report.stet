@@ -5,7 +5,7 @@ import ./layout { columns, describe, section, standings_table }
 import ./pairing { DrawId, Pairing }
 import ./round { Round }
 import ./scorecard { Played, Scorecard, scorecards }
-import ./standings { rank }
+import ./standings { rank, rank_at_draw }
 import ./tournament { Tournament }
 
 pub fn write(tournament: Tournament) -> Text {
@@ -52,8 +52,7 @@ fn standings_at_draw(tournament: Tournament, cards: [Scorecard], id: DrawId) -> 
     return "{action} at line {draw.line}, with everyone on 0 points.\n"
   }
 
-  known = cards[..draw.roster.size].map(card => card.before_round(draw.round))
-  standings = standings_table(draw.roster, rank(known, :at_draw(id)))
+  standings = standings_table(draw.roster, rank_at_draw(tournament, cards, id))
   "{action} at line {draw.line}, on these standings:\n{standings}"
 }
 

@@ -1,5 +1,5 @@
 // What one player really played, round by round.
-import ./pairing { Pairing, PlayerId, View }
+import ./pairing { Outcome, Pairing, PlayerId, View }
 import ./tournament { Tournament }
 
 pub data Played { round: Int, pairing: Pairing }
@@ -57,4 +57,8 @@ pub fn Scorecard.before_round(self, round: Int) -> Scorecard {
 
 pub fn Scorecard.points(self, view: View) -> Int {
   @played.sum(each => Int(each.pairing.points_for(@player, view)))
+}
+
+pub fn Scorecard.outcomes(self, view: View) -> List<Outcome> {
+  @played.filter_map(each => each.pairing.outcome_for(@player, view))
 }

@@ -1,8 +1,9 @@
 // Ranks players by points, and then by tiebreaks.
 import ./fraction { Fraction, mean }
-import ./pairing { PlayerId, View }
+import ./pairing { DrawId, Outcome, PlayerId, View }
 import ./score { Score, points_for_tie, points_for_win }
 import ./scorecard { Scorecard }
+import ./tournament { Tournament }
 
 // These are in the order in which they apply.
 pub table Tiebreak     | heading: Str {
@@ -30,15 +31,26 @@ pub fn Standing.tiebreak(self, tiebreak: Tiebreak) -> Fraction? {
   }
 }
 
+// Ranks the players who had entered by a draw, on the earlier rounds' scores as they stood then.
+pub fn rank_at_draw(tournament: Tournament, cards: [Scorecard], id: DrawId) -> List<Standing> {
+  draw = tournament.draws[id]
+  rank(cards[..draw.roster.size].map(card => card.before_round(draw.round)), :at_draw(id))
+}
+
 // Takes cards in the order of their ids, and returns the best player first. Players who are level
 // on everything share a place, and stay in the order in which they entered.
 pub fn rank(cards: [Scorecard], view: View) -> List<Standing> {
-  rates = cards.map(card => win_rates(card, view))
-  var standings = cards.map(card => Standing {
-    player: card.player,
-    points: card.points(view),
-    own: rates[card.player],
-    opponents: opponents_win_rates(card, view, rates),
+  rank_outcomes(cards.map(card => card.outcomes(view)))
+}
+
+// This sees no history, so a score that isn't in the view can't reach a place or a tiebreak.
+fn rank_outcomes(outcomes: [List<Outcome>]) -> List<Standing> {
+  rates = outcomes.map(each => win_rates(each))
+  var standings = List.filled_by(outcomes.size, player => Standing {
+    player,
+    points: total_points(outcomes[player]),
+    own: rates[player],
+    opponents: opponents_win_rates(outcomes[player], rates),
   })
 
   standings.sort_with(is_ahead)
@@ -64,13 +76,15 @@ fn is_ahead(a: Standing, b: Standing) -> Bool {
   false
 }
 
-fn win_rates(card: Scorecard, view: View) -> WinRates {
-  scores = card.played.filter_map(each => each.pairing.score_for(card.player, view))
+fn total_points(outcomes: [Outcome]) -> Int { outcomes.sum(outcome => Int(outcome.score.points())) }
+
+fn win_rates(outcomes: [Outcome]) -> WinRates {
+  scores = outcomes.map(outcome => outcome.score)
   game_points =
     scores.sum(score => Int(score.won) * points_for_win + Int(score.tied) * points_for_tie)
   games = scores.sum(score => Int(score.won) + score.lost + score.tied)
   WinRates {
-    matches: win_rate(card.points(view), scores.size),
+    matches: win_rate(total_points(outcomes), scores.size),
     games: win_rate(game_points, games),
   }
 }
@@ -83,12 +97,8 @@ fn win_rate(points: Int, played: Int) -> Fraction? {
   if points * 3 < possible { Fraction(1, 3) } else { Fraction(points, possible) }
 }
 
-fn opponents_win_rates(card: Scorecard, view: View, rates: [WinRates]) -> WinRates {
-  opponents = card.played.filter_map(each => {
-    _ = try each.pairing.score_for(card.player, view)
-    each.pairing.opponent_of(card.player)
-  })
-
+fn opponents_win_rates(outcomes: [Outcome], rates: [WinRates]) -> WinRates {
+  opponents = outcomes.filter_map(outcome => outcome.opponent)
   WinRates {
     matches: mean(opponents.filter_map(opponent => rates[opponent].matches)),
     games: mean(opponents.filter_map(opponent => rates[opponent].games)),
