@@ -1,7 +1,14 @@
 // Exact fractions, so that rounding never makes or breaks a tie.
 import big { Nat }
 
+// This is 8 TB of digits, so it rules out no real number. It shows that a product fits in a list,
+// and so that a comparison always has an answer.
+const max_limbs = 1 << 40
+
 pub type Fraction { numerator: Nat, denominator: Nat }
+  where not denominator.is_zero()
+    and numerator.limbs.size < max_limbs
+    and denominator.limbs.size < max_limbs
 
 pub fn Fraction.new(numerator: Int, denominator: Int) -> Fraction {
   require numerator >= 0, denominator > 0
@@ -9,8 +16,21 @@ pub fn Fraction.new(numerator: Int, denominator: Int) -> Fraction {
   in_lowest_terms(Nat.from_u64(u64(numerator)), Nat.from_u64(u64(denominator)))
 }
 
+pub spec fn Fraction.exceeds(self, other: Fraction) -> Bool {
+  opaque
+  @numerator.value() * other.denominator.value() > other.numerator.value() * @denominator.value()
+}
+
+// Fractions are ordered in the way that a sort needs.
+pub proof fn exceeds_is_an_order(a: Fraction, b: Fraction, c: Fraction) {
+  claim not (a.exceeds(c) and c.exceeds(a))
+  claim if a.exceeds(c) { a.exceeds(b) or b.exceeds(c) }
+}
+
 // Returns -1, 0 or 1, as this fraction is less than, equal to or greater than `other`.
 pub fn Fraction.compare(self, other: Fraction) -> Int {
+  claim result == if @exceeds(other) { 1 } else if other.exceeds(self) { -1 } else { 0 }
+
   @numerator.mul(other.denominator).compare(other.numerator.mul(@denominator))
 }
 

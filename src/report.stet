@@ -4,8 +4,8 @@ import ./impact { is_affected }
 import ./layout { columns, describe, section, standings_table }
 import ./pairing { DrawId, Pairing }
 import ./round { Round }
-import ./scorecard { Played, Scorecard, scorecards }
-import ./standings { rank, rank_at_draw }
+import ./scorecard { Played, Scorecard, are_cards_of, scorecards }
+import ./standings { final_standings, rank_at_draw }
 import ./tournament { Tournament }
 
 pub fn write(tournament: Tournament) -> Text {
@@ -114,9 +114,11 @@ fn unseated_rows(tournament: Tournament, number: Int) -> List<List<Text>> {
 }
 
 fn final_places(tournament: Tournament, cards: [Scorecard]) -> Text {
+  proved require are_cards_of(cards, tournament)
+
   if cards.is_empty() { return section("Final places", ["Nobody entered.\n"]) }
 
-  var blocks: List<Text> = [standings_table(tournament.players, rank(cards, :final))]
+  var blocks: List<Text> = [standings_table(tournament.players, final_standings(tournament, cards))]
   missing = tournament.rounds.sum(round => {
     round.pairings.count(pairing => pairing.survives() and pairing.final_score() is none)
   })

@@ -1,5 +1,5 @@
 // All the pairings that were ever drawn for one round, and which of them survive.
-import ./pairing { DrawId, Entry, Pairing, PlayerId }
+import ./pairing { DrawId, Entry, Pairing, PlayerId, View }
 
 pub type Round { pub readonly pairings: List<Pairing> }
   // Nobody has more than one surviving match or bye.
@@ -79,6 +79,15 @@ pub fn Round.pairing_of(self, player: PlayerId) -> Pairing? {
   }
 
   @pairings.first_where(pairing => holds(pairing, player))
+}
+
+// What all of the surviving tables give the player. At most one of them gives anything.
+pub spec fn Round.points_of(self, player: PlayerId, view: View) -> Int {
+  claim result == (@pairing_of(player)?.points_for(player, view) else 0)
+
+  @pairings
+    .filter(pairing => holds(pairing, player))
+    .sum(pairing => pairing.points_for(player, view))
 }
 
 // Adds a match, or a bye if there's no opponent.

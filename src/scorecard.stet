@@ -1,5 +1,6 @@
 // What one player really played, round by round.
 import ./pairing { Outcome, Pairing, PlayerId, View }
+import ./round { Round }
 import ./tournament { Tournament }
 
 pub data Played { round: Int, pairing: Pairing }
@@ -17,9 +18,45 @@ pub fn all_played(tournament: Tournament) -> List<Played> {
   played
 }
 
+// The player's surviving matches and byes in these rounds.
+pub spec fn pairings_of(rounds: [Round], player: PlayerId) -> [Pairing] {
+  rounds.filter_map(round => round.pairing_of(player))
+}
+
+// What the player earned in these rounds, going through every table that was ever drawn.
+pub spec fn points_in(rounds: [Round], player: PlayerId, view: View) -> Int {
+  claim result == pairings_of(rounds, player).sum(pairing => pairing.points_for(player, view)) by {
+    rounds_add_up(rounds, player, view)
+  }
+
+  rounds.sum(round => round.points_of(player, view))
+}
+
+proof fn rounds_add_up(rounds: [Round], player: PlayerId, view: View) {
+  claim rounds.sum(round => round.points_of(player, view))
+    == pairings_of(rounds, player).sum(pairing => pairing.points_for(player, view))
+
+  if rounds.size > 0 { rounds_add_up(rounds[..rounds.size - 1], player, view) }
+}
+
+// The card agrees with the rounds, as a whole and up to each of them.
+spec fn Scorecard.follows(self, rounds: [Round]) -> Bool {
+  @played.map(each => each.pairing) == pairings_of(rounds, @player)
+    and every round in 1..=rounds.size {
+      @played.filter(each => each.round < round).map(each => each.pairing)
+        == pairings_of(rounds[..round - 1], @player)
+    }
+}
+
+pub spec fn are_cards_of(cards: [Scorecard], tournament: Tournament) -> Bool {
+  cards.size == tournament.players.size
+    and every player, card in cards { card.player == player and card.follows(tournament.rounds) }
+}
+
 // Returns every player's scorecard, in the order of their ids.
 pub fn scorecards(tournament: Tournament) -> List<Scorecard> {
   claim result.size == tournament.players.size
+  claim are_cards_of(result, tournament)
   claim every player, card in result {
     card.player == player and card == Scorecard(tournament, player)
   }
@@ -41,9 +78,13 @@ fn Scorecard.new(tournament: Tournament, player: PlayerId) -> Scorecard {
   }
 
   claim every at in 1..result.played.size { result.played[at - 1].round < result.played[at].round }
+  claim result.follows(tournament.rounds)
 
   var played = List<Played>()
   for at, round in tournament.rounds {
+    invariant every each in played { each.round <= at }
+    invariant Scorecard { player, played }.follows(tournament.rounds[..at])
+
     if round.pairing_of(player) is some(pairing) { played.push(Played { round: at + 1, pairing }) }
   }
 
@@ -60,5 +101,7 @@ pub fn Scorecard.points(self, view: View) -> Int {
 }
 
 pub fn Scorecard.outcomes(self, view: View) -> List<Outcome> {
+  claim result.sum(outcome => Int(outcome.score.points())) == @points(view)
+
   @played.filter_map(each => each.pairing.outcome_for(@player, view))
 }

@@ -1,8 +1,10 @@
 // Ranks players by points, and then by tiebreaks.
-import ./fraction { Fraction, mean }
+part proofs/standings
+
+import ./fraction { Fraction, exceeds_is_an_order, mean }
 import ./pairing { DrawId, Outcome, PlayerId, View }
 import ./score { Score, points_for_tie, points_for_win }
-import ./scorecard { Scorecard }
+import ./scorecard { Scorecard, are_cards_of, points_in }
 import ./tournament { Tournament }
 
 // These are in the order in which they apply.
@@ -31,6 +33,18 @@ pub fn Standing.tiebreak(self, tiebreak: Tiebreak) -> Fraction? {
   }
 }
 
+pub fn final_standings(tournament: Tournament, cards: [Scorecard]) -> List<Standing> {
+  proved require are_cards_of(cards, tournament)
+  claim has_each_player_once(result, tournament.players.size) and is_placed_in_order(result)
+
+  // Each surviving match counts once, at its last score.
+  claim every standing in result {
+    standing.points == points_in(tournament.rounds, standing.player, :final)
+  }
+
+  rank(cards, :final)
+}
+
 // Ranks the players who had entered by a draw, on the earlier rounds' scores as they stood then.
 pub fn rank_at_draw(tournament: Tournament, cards: [Scorecard], id: DrawId) -> List<Standing> {
   draw = tournament.draws[id]
@@ -40,11 +54,26 @@ pub fn rank_at_draw(tournament: Tournament, cards: [Scorecard], id: DrawId) -> L
 // Takes cards in the order of their ids, and returns the best player first. Players who are level
 // on everything share a place, and stay in the order in which they entered.
 pub fn rank(cards: [Scorecard], view: View) -> List<Standing> {
+  claim has_each_player_once(result, cards.size)
+  claim every standing in result { standing.points == cards[standing.player].points(view) }
+  claim is_placed_in_order(result)
+
+  // Nobody is placed below, or level with, a player who has fewer points.
+  claim every a in result {
+    every b in result {
+      if a.points > b.points { a.place < b.place }
+    }
+  }
+
   rank_outcomes(cards.map(card => card.outcomes(view)))
 }
 
 // This sees no history, so a score that isn't in the view can't reach a place or a tiebreak.
 fn rank_outcomes(outcomes: [List<Outcome>]) -> List<Standing> {
+  claim has_each_player_once(result, outcomes.size)
+  claim every standing in result { standing.points == total_points(outcomes[standing.player]) }
+  claim is_placed_in_order(result)
+
   rates = outcomes.map(each => win_rates(each))
   var standings = List.filled_by(outcomes.size, player => Standing {
     player,
@@ -53,20 +82,73 @@ fn rank_outcomes(outcomes: [List<Outcome>]) -> List<Standing> {
     opponents: opponents_win_rates(outcomes[player], rates),
   })
 
-  standings.sort_with(is_ahead)
-  for at in 1..standings.size {
-    is_level = not is_ahead(standings[at - 1], standings[at])
-    standings[at].place = if is_level { standings[at - 1].place } else { at + 1 }
-  }
-
+  sort_best_first(edit standings)
+  assign_places(edit standings)
   standings
 }
 
+fn sort_best_first(edit standings: [Standing]) {
+  claim is_permutation(standings, old standings) and standings.sorted(outranks)
+
+  // The sort only promises an order if every comparison has an answer, and the answers agree.
+  proof can_be_sorted(standings)
+  prove every a in standings {
+    every b in standings { is_ahead(a, b) returns _ }
+  }
+
+  prove is_strict_weak_order(standings, is_ahead)
+  standings.sort_with(is_ahead)
+}
+
+fn assign_places(edit standings: [Standing]) {
+  proved require standings.sorted(outranks)
+  claim every at, was in old standings {
+    identical(standings[at], Standing { ..was, place: standings[at].place })
+  }
+
+  claim is_placed_in_order(standings)
+
+  for at in 0..standings.size {
+    invariant every each, was in old standings {
+      identical(standings[each], Standing { ..was, place: standings[each].place })
+    }
+
+    invariant every done in 0..at { is_place_of(old standings, done, standings[done].place) }
+
+    proof can_be_sorted(old standings)
+    is_level = at > 0 and not is_ahead(standings[at - 1], standings[at])
+    standings[at].place = if is_level { standings[at - 1].place } else { at + 1 }
+  }
+}
+
+spec fn has_each_player_once(standings: [Standing], players: Int) -> Bool {
+  standings.size == players
+    and (every standing in standings { standing.player < players })
+    and standings.all_distinct(standing => standing.player)
+}
+
+spec fn is_placed_in_order(standings: [Standing]) -> Bool {
+  every at, standing in standings { is_place_of(standings, at, standing.place) }
+}
+
+// Whoever is in place n is outranked by the first n - 1 players of the list, and by nobody else.
+spec fn is_place_of(standings: [Standing], at: Int, place: Int) -> Bool {
+  1 <= place <= at + 1 <= standings.size
+    and every other, rival in standings { outranks(rival, standings[at]) == (other < place - 1) }
+}
+
 fn is_ahead(a: Standing, b: Standing) -> Bool {
+  claim result == outranks(a, b)
+  claim never panics except ["deep recursion"]
+  claim terminates
+
   if a.points != b.points { return a.points > b.points }
   for tiebreak in Tiebreak.all {
     match (a.tiebreak(tiebreak), b.tiebreak(tiebreak)) {
-      (some(ours), some(theirs)) if ours != theirs => return ours.compare(theirs) > 0
+      (some(ours), some(theirs)) if ours != theirs => {
+        order = ours.compare(theirs)
+        if order != 0 { return order > 0 }
+      }
       (some(_), none) => return true
       (none, some(_)) => return false
       else => {}
@@ -74,6 +156,24 @@ fn is_ahead(a: Standing, b: Standing) -> Bool {
   }
 
   false
+}
+
+// Points decide, and then OMW%, GW% and OGW%.
+spec fn outranks(a: Standing, b: Standing) -> Bool {
+  opaque
+  if a.points != b.points { return a.points > b.points }
+  if is_better(a.opponents.matches, b.opponents.matches) { return true }
+  if is_better(b.opponents.matches, a.opponents.matches) { return false }
+  if is_better(a.own.games, b.own.games) { return true }
+  if is_better(b.own.games, a.own.games) { return false }
+  is_better(a.opponents.games, b.opponents.games)
+}
+
+// A missing rate ranks last.
+spec fn is_better(a: Fraction?, b: Fraction?) -> Bool {
+  ours = a else return false
+  theirs = b else return true
+  ours.exceeds(theirs)
 }
 
 fn total_points(outcomes: [Outcome]) -> Int { outcomes.sum(outcome => Int(outcome.score.points())) }
