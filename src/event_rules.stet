@@ -3,6 +3,21 @@ part of tournament
 
 spec fn Tournament.player_named(self, name: Str) -> PlayerId? { @ids.get(unicode.name_key(name)) }
 
+// Every draw of `was` still has its roster and its scores, and only the latest round's tables can
+// have changed.
+pub spec fn keeps_past(was: Tournament, now: Tournament) -> Bool {
+  was.draws.is_prefix_of(now.draws)
+    and was.rounds.size <= now.rounds.size
+    and (every at, round in was.rounds { keeps_past_scores(round, now.rounds[at], was.draws.size) })
+    and every at in 0..was.rounds.size - 1 { has_same_matches(now.rounds[at], was.rounds[at]) }
+}
+
+// What each line keeps is kept by any number of lines.
+pub proof fn more_lines_keep_past(first: Tournament, second: Tournament, third: Tournament) {
+  require keeps_past(first, second), keeps_past(second, third)
+  claim keeps_past(first, third)
+}
+
 // A draw notes the players as they are. Pairing a round again scraps all of that round's tables. An
 // amendment scraps none yet, and a new round starts empty.
 spec fn is_drawn(was: Tournament, now: Tournament, line: Int, kind: DrawKind, round: Int) -> Bool {

@@ -23,6 +23,8 @@ pub fn write(tournament: Tournament) -> Text {
 }
 
 fn round_section(tournament: Tournament, cards: [Scorecard], number: Int) -> Text {
+  proved require are_cards_of(cards, tournament)
+
   round = tournament.rounds[number - 1]
   var blocks = List<Text>()
   for id, draw in tournament.draws {
@@ -41,6 +43,8 @@ fn round_section(tournament: Tournament, cards: [Scorecard], number: Int) -> Tex
 }
 
 fn standings_at_draw(tournament: Tournament, cards: [Scorecard], id: DrawId) -> Text {
+  proved require are_cards_of(cards, tournament) and id < tournament.draws.size
+
   draw = tournament.draws[id]
   action = match draw.kind {
     :full if id > 0 and tournament.draws[id - 1].round == draw.round => "Paired again"

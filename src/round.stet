@@ -39,6 +39,13 @@ pub spec fn keeps_past_scores(was: Round, now: Round, draws: Int) -> Bool {
   }
 }
 
+// Every score of the round was entered before this draw.
+pub spec fn Round.is_known_by(self, draw: Int) -> Bool {
+  every pairing in @pairings {
+    every entry in pairing.entries { entry.next_draw <= draw }
+  }
+}
+
 // The pairing after a draw has scrapped it. One that was scrapped already stays as it was.
 spec fn scrapped(pairing: Pairing, draw: DrawId) -> Pairing {
   if pairing.scrapped_by is none { Pairing { ..pairing, scrapped_by: draw } } else { pairing }

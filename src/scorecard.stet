@@ -1,4 +1,6 @@
 // What one player really played, round by round.
+part proofs/scorecard
+
 import ./pairing { Outcome, Pairing, PlayerId, View }
 import ./round { Round }
 import ./tournament { Tournament }
@@ -32,20 +34,17 @@ pub spec fn points_in(rounds: [Round], player: PlayerId, view: View) -> Int {
   rounds.sum(round => round.points_of(player, view))
 }
 
-proof fn rounds_add_up(rounds: [Round], player: PlayerId, view: View) {
-  claim rounds.sum(round => round.points_of(player, view))
-    == pairings_of(rounds, player).sum(pairing => pairing.points_for(player, view))
-
-  if rounds.size > 0 { rounds_add_up(rounds[..rounds.size - 1], player, view) }
-}
-
 // The card agrees with the rounds, as a whole and up to each of them.
 spec fn Scorecard.follows(self, rounds: [Round]) -> Bool {
   @played.map(each => each.pairing) == pairings_of(rounds, @player)
-    and every round in 1..=rounds.size {
-      @played.filter(each => each.round < round).map(each => each.pairing)
-        == pairings_of(rounds[..round - 1], @player)
-    }
+    and every round in 1..=rounds.size { @follows_before(rounds, round) }
+}
+
+pub spec fn Scorecard.follows_before(self, rounds: [Round], round: Int) -> Bool {
+  require 1 <= round <= rounds.size
+
+  @played.filter(each => each.round < round).map(each => each.pairing)
+    == pairings_of(rounds[..round - 1], @player)
 }
 
 pub spec fn are_cards_of(cards: [Scorecard], tournament: Tournament) -> Bool {
@@ -102,6 +101,16 @@ pub fn Scorecard.points(self, view: View) -> Int {
 
 pub fn Scorecard.outcomes(self, view: View) -> List<Outcome> {
   claim result.sum(outcome => Int(outcome.score.points())) == @points(view)
+  claim result == outcomes_of(@played.map(each => each.pairing), @player, view)
 
   @played.filter_map(each => each.pairing.outcome_for(@player, view))
+}
+
+pub spec fn outcomes_of(pairings: [Pairing], player: PlayerId, view: View) -> [Outcome] {
+  claim result.sum(outcome => Int(outcome.score.points()))
+      == pairings.sum(pairing => pairing.points_for(player, view)) by {
+    outcomes_add_up(pairings, player, view)
+  }
+
+  pairings.filter_map(pairing => pairing.outcome_for(player, view))
 }

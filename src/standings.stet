@@ -3,9 +3,10 @@ part proofs/standings
 
 import ./fraction { Fraction, exceeds_is_an_order, mean }
 import ./pairing { DrawId, Outcome, PlayerId, View }
+import ./round { Round, has_same_matches, keeps_past_scores }
 import ./score { Score, points_for_tie, points_for_win }
-import ./scorecard { Scorecard, are_cards_of, points_in }
-import ./tournament { Tournament }
+import ./scorecard { Scorecard, are_cards_of, outcomes_of, pairings_of, points_in, scorecards }
+import ./tournament { Tournament, keeps_past }
 
 // These are in the order in which they apply.
 pub table Tiebreak     | heading: Str {
@@ -47,8 +48,59 @@ pub fn final_standings(tournament: Tournament, cards: [Scorecard]) -> List<Stand
 
 // Ranks the players who had entered by a draw, on the earlier rounds' scores as they stood then.
 pub fn rank_at_draw(tournament: Tournament, cards: [Scorecard], id: DrawId) -> List<Standing> {
+  proved require are_cards_of(cards, tournament) and id < tournament.draws.size
+  claim has_each_player_once(result, tournament.draws[id].roster.size)
+    and is_placed_in_order(result)
+  claim every standing in result {
+    earlier = tournament.rounds[..tournament.draws[id].round - 1]
+    standing.points == points_in(earlier, standing.player, :at_draw(id))
+  }
+
+  rank_outcomes(outcomes_at_draw(tournament, cards, id))
+}
+
+// Nothing that's logged after a draw changes its standings, down to the last tiebreak.
+pub proof fn past_standings_never_change(was: Tournament, now: Tournament, id: DrawId) {
+  require keeps_past(was, now), id < was.draws.size
+  claim identical(rank_at_draw(now, scorecards(now), id), rank_at_draw(was, scorecards(was), id))
+
+  earlier = was.draws[id].round - 1
+  prove every player: PlayerId {
+    identical(
+      outcomes_in(now.rounds[..earlier], player, :at_draw(id)),
+      outcomes_in(was.rounds[..earlier], player, :at_draw(id)),
+    )
+  } by {
+    outcomes_are_kept(was.rounds[..earlier], now.rounds[..earlier], player, id)
+  }
+
+  prove identical(
+    outcomes_at_draw(now, scorecards(now), id),
+    outcomes_at_draw(was, scorecards(was), id),
+  )
+}
+
+fn outcomes_at_draw(tournament: Tournament, cards: [Scorecard], id: DrawId) -> List<List<Outcome>> {
+  proved require are_cards_of(cards, tournament) and id < tournament.draws.size
+  claim result.size == tournament.draws[id].roster.size
+  claim every player, outcomes in result {
+    identical(
+      outcomes,
+      outcomes_in(tournament.rounds[..tournament.draws[id].round - 1], player, :at_draw(id)),
+    )
+  }
+
   draw = tournament.draws[id]
-  rank(cards[..draw.roster.size].map(card => card.before_round(draw.round)), :at_draw(id))
+  List.filled_by(draw.roster.size, player => {
+    prove cards[player].follows_before(tournament.rounds, draw.round)
+    cards[player].before_round(draw.round).outcomes(:at_draw(id))
+  })
+}
+
+spec fn outcomes_in(rounds: [Round], player: PlayerId, view: View) -> [Outcome] {
+  claim result.sum(outcome => Int(outcome.score.points())) == points_in(rounds, player, view)
+
+  outcomes_of(pairings_of(rounds, player), player, view)
 }
 
 // Takes cards in the order of their ids, and returns the best player first. Players who are level

@@ -30,6 +30,11 @@ pub type Tournament {
     id < @players.size and unicode.name_key(@players[id].name) == key
   }
   claim every id, player in @players { @ids.get(unicode.name_key(player.name)) == id }
+  claim every draw in @draws {
+    1 <= draw.round <= @rounds.size and draw.roster.size <= @players.size
+  }
+  // The next draw will see every score that has been entered.
+  claim every round in @rounds { round.is_known_by(@draws.size) }
   // Tables only ever go to the latest draw.
   claim if @open_draw is some(draw) { draw == @draws.size - 1 and @rounds.size > 0 }
 
@@ -87,6 +92,16 @@ fn Tournament.apply(edit self, line: Int, event: Event) {
   // No line changes which scores were in force at a draw that has already been made.
   claim @rounds.size >= old @rounds.size
     and every at, was in old @rounds { keeps_past_scores(was, @rounds[at], old @draws.size) }
+
+  // Nor does it change who was in such a draw, or the tables of a round that's over.
+  claim keeps_past(old self, self)
+
+  // A new draw goes by the scores as they stand.
+  claim if succeeds and event is :draw(_, _) {
+    every round in @rounds {
+      every pairing in round.pairings { pairing.score_at(old @draws.size) == pairing.final_score() }
+    }
+  }
 
   claim if succeeds and event is :draw(kind, round) { is_drawn(old self, self, line, kind, round) }
   claim if succeeds and event is :seat(player, opponent) {

@@ -27,3 +27,27 @@ proof fn is_better_is_an_order(a: Fraction?, b: Fraction?, c: Fraction?) {
     exceeds_is_an_order(z, x, y)
   }
 }
+
+proof fn outcomes_are_kept(was: [Round], now: [Round], player: PlayerId, draw: DrawId) {
+  require was.size == now.size
+  require every at, round in was {
+    has_same_matches(now[at], round) and keeps_past_scores(round, now[at], draw + 1)
+  }
+
+  claim identical(
+    outcomes_in(now, player, :at_draw(draw)),
+    outcomes_in(was, player, :at_draw(draw)),
+  )
+
+  if was.size > 0 {
+    last = was.size - 1
+    outcomes_are_kept(was[..last], now[..last], player, draw)
+    outcome_is_kept(was[last], now[last], player, draw)
+  }
+}
+
+proof fn outcome_is_kept(was: Round, now: Round, player: PlayerId, draw: DrawId) {
+  require has_same_matches(now, was), keeps_past_scores(was, now, draw + 1)
+  claim now.pairing_of(player)?.outcome_for(player, :at_draw(draw))
+    == was.pairing_of(player)?.outcome_for(player, :at_draw(draw))
+}
