@@ -14,10 +14,28 @@ spec fn had_score_later_corrected(pairing: Pairing, draw: DrawId) -> Bool {
   }
 }
 
+// The points too many that such a score gave the player at the draw.
+spec fn wrong_points(pairing: Pairing, player: PlayerId, draw: DrawId) -> Int {
+  if not had_score_later_corrected(pairing, draw) { return 0 }
+  pairing.points_for(player, :at_draw(draw)) - pairing.points_for(player, :final)
+}
+
+// The wrong scores of earlier rounds didn't cancel out when this match was paired.
+spec fn had_wrong_total(card: Scorecard, played: Played) -> Bool {
+  earlier_than(card, played)
+      .sum(each => wrong_points(each.pairing, card.player, played.pairing.draw))
+    != 0
+}
+
+spec fn earlier_than(card: Scorecard, played: Played) -> [Played] {
+  card.played.filter(each => each.round < played.round)
+}
+
 // Returns how many points too many a wrong score was giving the player at a draw. That's negative
 // if it gave too few. A result that was only missing isn't a wrong score.
 fn excess_points(pairing: Pairing, player: PlayerId, draw: DrawId) -> Int {
   claim if result != 0 { had_score_later_corrected(pairing, draw) }
+  claim result == wrong_points(pairing, player, draw)
 
   if pairing.score_at(draw) is none { return 0 }
   pairing.points_for(player, :at_draw(draw)) - pairing.points_for(player, :final)
@@ -25,6 +43,8 @@ fn excess_points(pairing: Pairing, player: PlayerId, draw: DrawId) -> Int {
 
 // Returns true if wrong scores, taken together, changed the points that this player was paired on.
 fn was_misplaced(card: Scorecard, played: Played) -> Bool {
+  claim result == had_wrong_total(card, played)
+
   earlier = card.before_round(played.round).played
   earlier.sum(each => excess_points(each.pairing, card.player, played.pairing.draw)) != 0
 }
@@ -44,11 +64,27 @@ pub fn is_affected(cards: [Scorecard], played: Played) -> Bool {
   // Results that were merely late never cast doubt on a match.
   claim if cards.all(card => card.played.all(each => each.pairing.entries.size <= 1)) { not result }
 
+  // No match is missed, and none is marked for wrong scores that cancel out.
+  claim result == any player, card in cards {
+    played.pairing.seats(player) and had_wrong_total(card, played)
+  }
+
   played.pairing.players().any(player => was_misplaced(cards[player], played))
 }
 
 // A wrong score gave `player` this many points too many when `played` was paired.
 pub data Effect { played: Played, player: PlayerId, excess: Int }
+
+// One of the source's own players took wrong points from it into a match of a later round.
+spec fn is_effect_of(cards: [Scorecard], source: Played, effect: Effect) -> Bool {
+  source.pairing.seats(effect.player)
+    and cards.get(effect.player) is some(card)
+    and card.played.has(effect.played)
+    and effect.played.round > source.round
+    and effect.excess == wrong_points(source.pairing, effect.player, effect.played.pairing.draw)
+    and effect.excess != 0
+    and had_wrong_total(card, effect.played)
+}
 
 // Returns what the wrong scores of one match did to later ones, in the order of the rounds.
 pub fn effects_of(cards: [Scorecard], source: Played) -> List<Effect> {
@@ -57,9 +93,34 @@ pub fn effects_of(cards: [Scorecard], source: Played) -> List<Effect> {
     had_score_later_corrected(source.pairing, effect.played.pairing.draw)
   }
 
+  claim every effect in result { is_effect_of(cards, source, effect) }
+  claim every effect: Effect {
+    if is_effect_of(cards, source, effect) { result.has(effect) }
+  }
+
+  // It's never blamed for a match between other players, or for one that was scrapped.
+  claim if every player, card in cards { card.player == player } {
+    every effect in result {
+      effect.played.pairing.seats(effect.player) and effect.played.pairing.survives()
+    }
+  }
+
   var effects = List<Effect>()
-  for player in source.pairing.players() {
-    for played in cards[player].played {
+  players = source.pairing.players()
+  for side, player in players {
+    invariant every effect: Effect {
+      if is_effect_of(cards, source, effect) and players[..side].has(effect.player) {
+        effects.has(effect)
+      }
+    }
+
+    for at, played in cards[player].played {
+      invariant every effect: Effect {
+        is_done = players[..side].has(effect.player)
+          or effect.player == player and cards[player].played[..at].has(effect.played)
+        if is_effect_of(cards, source, effect) and is_done { effects.has(effect) }
+      }
+
       excess = excess_points(source.pairing, player, played.pairing.draw)
       if played.round > source.round and excess != 0 and was_misplaced(cards[player], played) {
         effects.push(Effect { played, player, excess })

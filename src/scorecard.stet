@@ -6,7 +6,9 @@ import ./round { Round }
 import ./tournament { Tournament }
 
 pub data Played { round: Int, pairing: Pairing }
-pub data Scorecard { player: PlayerId, played: List<Played> }
+
+pub type Scorecard { pub readonly player: PlayerId, pub readonly played: List<Played> }
+  claim every each in @played { each.pairing.survives() and each.pairing.seats(@player) }
 
 // Returns every surviving match and bye, in the order that they were drawn.
 pub fn all_played(tournament: Tournament) -> List<Played> {
