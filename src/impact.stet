@@ -1,5 +1,5 @@
 // Works out which matches a wrong score affected, and who was drawn from the wrong points group.
-import ./pairing { DrawId, Pairing, PlayerId }
+import ./pairing { DrawId, Pairing, PlayerId, View }
 import ./scorecard { Played, Scorecard }
 
 // The spec's condition, in terms of the log's entries: one gave a score, it was the last one before
@@ -146,6 +146,26 @@ pub fn points_group(card: Scorecard, played: Played) -> PointsGroup {
   // A wrong points group never goes without a reason.
   claim if result.is_wrong() { not result.causes.is_empty() }
 
+  spec past = earlier_than(card, played)
+  spec then = View.at_draw(played.pairing.draw)
+  claim result.player == card.player and result.is_wrong() == (result.paired_on != result.earned)
+  claim result.paired_on == past.sum(each => each.pairing.points_for(card.player, then))
+  claim result.earned == past.sum(each => each.pairing.points_for(card.player, :final))
+
+  // The reasons are just the earlier matches that were miscounted.
+  claim every reason in result.causes {
+    any each in past {
+      each.round == reason.0
+        and miscount(each.pairing, card.player, played.pairing.draw) == reason.1
+    }
+  }
+
+  claim every each in past {
+    if miscount(each.pairing, card.player, played.pairing.draw) is some(cause) {
+      result.causes.has((each.round, cause))
+    }
+  }
+
   draw = played.pairing.draw
   earlier = card.before_round(played.round)
   PointsGroup {
@@ -158,8 +178,33 @@ pub fn points_group(card: Scorecard, played: Played) -> PointsGroup {
   }
 }
 
+// Unless a result was late, a player is in the wrong group just when they make the match affected.
+pub proof fn wrong_group_agrees_with_mark(card: Scorecard, played: Played) {
+  require every each in earlier_than(card, played) {
+    each.pairing.score_at(played.pairing.draw) is not none
+  }
+
+  claim points_group(card, played).is_wrong() == was_misplaced(card, played)
+
+  draw = played.pairing.draw
+  prove every each in earlier_than(card, played) {
+    wrong_points(each.pairing, card.player, draw) == excess_points(each.pairing, card.player, draw)
+  }
+
+  sum_same(
+    earlier_than(card, played),
+    each => wrong_points(each.pairing, card.player, draw),
+    each => each.pairing.points_for(card.player, :at_draw(draw))
+      - each.pairing.points_for(card.player, :final),
+  )
+}
+
 // Says why a match gave the player the wrong points at a draw, if it did.
 fn miscount(pairing: Pairing, player: PlayerId, draw: DrawId) -> Cause? {
+  claim (result == Cause.wrong_score) == (wrong_points(pairing, player, draw) != 0)
+  claim (result == Cause.late_result)
+    == (pairing.score_at(draw) is none and pairing.points_for(player, :final) > 0)
+
   if pairing.points_for(player, :at_draw(draw)) == pairing.points_for(player, :final) {
     return none
   }

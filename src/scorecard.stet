@@ -12,6 +12,18 @@ pub type Scorecard { pub readonly player: PlayerId, pub readonly played: List<Pl
 
 // Returns every surviving match and bye, in the order that they were drawn.
 pub fn all_played(tournament: Tournament) -> List<Played> {
+  claim every each in result {
+    each.pairing.survives()
+      and tournament.rounds.get(each.round - 1) is some(round)
+      and round.pairings.has(each.pairing)
+  }
+
+  claim every at, round in tournament.rounds {
+    every pairing in round.pairings {
+      if pairing.survives() { result.has(Played { round: at + 1, pairing }) }
+    }
+  }
+
   var played = List<Played>()
   for at, round in tournament.rounds {
     for pairing in round.pairings {
