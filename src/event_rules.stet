@@ -18,6 +18,63 @@ pub proof fn more_lines_keep_past(first: Tournament, second: Tournament, third: 
   claim keeps_past(first, third)
 }
 
+spec fn Tournament.allows(self, event: Event) -> Bool {
+  match event {
+    :enter(name) => not @is_playing(name)
+    :withdraw(name) => @is_playing(name)
+    :draw(kind, round) => round == @rounds.size or kind is :full and round == @rounds.size + 1
+    :seat(name, none) => @can_seat(name)
+    :seat(name, some(other)) =>
+      @can_seat(name) and @can_seat(other) and @player_named(name) != @player_named(other)
+    :score(entered) => @can_score(entered)
+  }
+}
+
+spec fn Tournament.is_playing(self, name: Str) -> Bool {
+  @player_named(name) is some(id) and not @players[id].is_withdrawn
+}
+
+// A draw's tables are being listed, and it hasn't seated this player yet.
+spec fn Tournament.can_seat(self, name: Str) -> Bool {
+  draw = @open_draw else return false
+  player = @player_named(name) else return false
+  every pairing in @rounds[@rounds.size - 1].pairings {
+    if pairing.survives() and pairing.seats(player) { pairing.draw < draw }
+  }
+}
+
+// The two were paired. A result can't contradict a score, and any other change needs one.
+spec fn Tournament.can_score(self, entered: ScoreLine) -> Bool {
+  player = @player_named(entered.player) else return false
+  opponent = @player_named(entered.opponent) else return false
+  round = @rounds.get(entered.round - 1) else return false
+  pairing = round.pairings.last_where(each => is_between(each, player, opponent)) else return false
+  current = pairing.final_score() else return entered.change is :result(_)
+  if entered.change is :result(written) {
+    is_as_written(pairing, current, player, written)
+  } else {
+    true
+  }
+}
+
+spec fn is_applied(was: Tournament, now: Tournament, line: Int, event: Event) -> Bool {
+  match event {
+    :enter(name) => now.is_playing(name) and changes_only_player(was, now, name)
+    :withdraw(name) => not now.is_playing(name) and changes_only_player(was, now, name)
+    :draw(kind, round) => is_drawn(was, now, line, kind, round)
+    :seat(player, opponent) => is_seated(was, now, player, opponent)
+    :score(entered) => is_scored(was, now, line, entered)
+  }
+}
+
+// A player who comes back keeps their number, and so their results. A new one gets the next.
+spec fn changes_only_player(was: Tournament, now: Tournament, name: Str) -> Bool {
+  id = now.player_named(name) else return false
+  id == (was.player_named(name) else was.players.size)
+    and now.players.size == max(was.players.size, id + 1)
+    and every other, player in was.players { other == id or now.players[other] == player }
+}
+
 // A draw notes the players as they are. Pairing a round again scraps all of that round's tables. An
 // amendment scraps none yet, and a new round starts empty.
 spec fn is_drawn(was: Tournament, now: Tournament, line: Int, kind: DrawKind, round: Int) -> Bool {
@@ -68,7 +125,6 @@ spec fn is_scored(was: Tournament, now: Tournament, line: Int, entered: ScoreLin
     and is_logged(before[at], after[at], line, was.draws.size)
 }
 
-// The player who is named first gets the games that are written first.
 spec fn follows_change(
   was: Pairing,
   now: Pairing,
@@ -77,14 +133,20 @@ spec fn follows_change(
 ) -> Bool {
   score = now.final_score() else return change is :retract
   match change {
-    :result(written) | :correct(written) => if first_named == was.player {
-      score == written
-    } else {
-      is_mirror(score, written)
-    }
+    :result(written) | :correct(written) => is_as_written(was, score, first_named, written)
     :reverse => was.final_score() is some(earlier) and is_mirror(score, earlier)
     :retract => false
   }
+}
+
+// The player who is named first gets the games that are written first.
+spec fn is_as_written(
+  pairing: Pairing,
+  score: Score,
+  first_named: PlayerId,
+  written: Score,
+) -> Bool {
+  if first_named == pairing.player { score == written } else { is_mirror(score, written) }
 }
 
 spec fn is_mirror(a: Score, b: Score) -> Bool {

@@ -68,6 +68,15 @@ fn Refusal.message(self) -> Text {
 pub data BadLine { line: Int, message: Text }
 
 pub fn replay(log: [u8]) -> Tournament {
+  // Every line is read, every event is applied, and no refusal is passed over.
+  claim if succeeds {
+    events.parse.calls.size == (log.strip_prefix("\u{feff}") else log).parts('\n').size
+  }
+
+  claim after events.parse returned some(parsed) { Tournament.apply(event: parsed) called }
+  claim fails == (events.parse failed _ or Tournament.apply failed _)
+  claim if fails BadLine { line, .. } { line == events.parse.calls.size }
+
   var tournament = Tournament {}, line = 0
   for text in (log.strip_prefix("\u{feff}") else log).split('\n') {
     line += 1
@@ -103,12 +112,15 @@ fn Tournament.apply(edit self, line: Int, event: Event) {
     }
   }
 
-  claim if succeeds and event is :draw(kind, round) { is_drawn(old self, self, line, kind, round) }
-  claim if succeeds and event is :seat(player, opponent) {
-    is_seated(old self, self, player, opponent)
+  // A line is refused only for a reason, and otherwise does what it says.
+  claim succeeds == (old self).allows(event)
+  claim if succeeds { is_applied(old self, self, line, event) }
+  claim if succeeds {
+    (@open_draw is not none) == (event is :draw(_, _) | :seat(_, _))
   }
 
-  claim if succeeds and event is :score(entered) { is_scored(old self, self, line, entered) }
+  claim if event is :draw(_, _) | :seat(_, _) | :score(_) { @players == old @players }
+  claim if event is not :draw(_, _) { @draws == old @draws }
 
   if event is not :seat(_, _) { @open_draw = none }
   match event {
@@ -143,7 +155,6 @@ fn Tournament.withdraw(edit self, name: Str) {
 }
 
 fn Tournament.start_draw(edit self, line: Int, kind: DrawKind, round: RoundNumber) {
-  claim succeeds == (round == old @rounds.size or kind is :full and round == old @rounds.size + 1)
   claim if succeeds { is_drawn(old self, self, line, kind, round) }
 
   draw = @draws.size
