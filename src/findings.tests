@@ -53,3 +53,24 @@ test "a correction changes the tiebreaks of a player who wasn't in the match" {
     "  2 -> 3  Ann     3 -> 0  66.67 -> 100.00   50.00 -> 33.33  66.67 -> 100.00",
   ]
 }
+
+test "a score that turned out to be right isn't listed as in force" {
+  tournament = after_first_draw("""
+    result 1 Ann 2-0 Bo
+    pair 2
+    reverse 1 Ann vs Bo
+    pair 3
+    reverse 1 Ann vs Bo
+    """)
+  expect corrected_scores(tournament, scorecards(tournament)).lines()[3..] == [
+    "  line 7   Ann 2-0 Bo",
+    "  line 9   Ann 0-2 Bo  in force at 1 draw: line 10",
+    "  line 11  Ann 2-0 Bo",
+    "It affected no match.",
+  ]
+}
+
+test "rounding doesn't hide a changed tiebreak" {
+  tournament = after_first_draw("result 1 Ann 2-1 Bo\ncorrect 1 Ann 200001-100000 Bo")
+  expect changed_standings(tournament, scorecards(tournament)).contains("66.67 -> 66.67")
+}

@@ -23,7 +23,16 @@ const whole = 3 * 27_720 * 12
 const no_rate = -1
 
 // A bye has one player. `sheet` is the position of the scoresheet that the match was drawn from.
-data Match { id: Int, round: Int, players: List<Int>, score: (Int, Int, Int)?, sheet: Int }
+data Match {
+  id: Int,
+  round: Int,
+  players: List<Int>,
+  score: (Int, Int, Int)?,
+  first_score: (Int, Int, Int)?,
+  sheet: Int,
+  remarks: List<Text>,
+  changed_at: Int? = none,
+}
 
 data Model {
   log: List<Text> = [],
@@ -32,6 +41,8 @@ data Model {
   matches: List<Match> = [],
   sheets: List<List<Match>> = [],
   standings_at_draws: List<Text> = [],
+  scrapped: List<(Int, Text)> = [],        // Each has its match's id, and its row in the report.
+  left_out: Map<Int, List<Text>> = Map(),  // These are the players who had no seat in each round.
 }
 
 fn score_text(score: (Int, Int, Int)) -> Text {
@@ -85,13 +96,17 @@ fn percent(share: Int) -> Text {
   if share == no_rate { "-" } else { "{hundredths / 100}.{(hundredths % 100).zero_pad(2)}" }
 }
 
-fn Model.standings(self, sheet: [Match]) -> List<Text> {
+// Returns each player's place, followed by their merit.
+fn Model.placings(self, sheet: [Match]) -> List<List<Int>> {
   merits = List.filled_by(@is_active.size, player => merit(sheet, player))
+  merits.map(own => [1 + merits.count(other => other > own)] + own)
+}
+
+fn Model.standings(self, sheet: [Match]) -> List<Text> {
   var rows = List<Text>()
-  for player, own in merits {
-    place = 1 + merits.count(other => other > own)
+  for player, own in @placings(sheet) {
     status = if @is_active[player] { "" } else { " withdrawn" }
-    rows.push("{place} P{player} {own[0]} {own[1..].map(percent).join(" ")}{status}")
+    rows.push("{own[0]} P{player} {own[1]} {own[2..].map(percent).join(" ")}{status}")
   }
 
   rows.sorted()
@@ -107,6 +122,8 @@ fn Model.enter_or_withdraw(edit self, edit rng: Rng) {
 fn Model.draw(edit self, edit rng: Rng, is_amendment: Bool) {
   round = @round
   @log.push("{if is_amendment { "amend" } else { "pair" }} {round}")
+  line = @log.size
+  before = copy @matches
   sheet = @matches.filter(each => each.round < round)
   if round > 1 { @standings_at_draws.append(@standings(sheet)) }
   if not is_amendment { @matches = sheet }
@@ -122,8 +139,29 @@ fn Model.draw(edit self, edit rng: Rng, is_amendment: Bool) {
     @matches.retain(each => each.round < round or not players.any(one => each.players.has(one)))
     @log.push(if players is [a, b] { "match P{a} vs P{b}" } else { "bye P{players[0]}" })
     score: (Int, Int, Int)? = if players.size == 1 { (2, 0, 0) } else { none }
-    @matches.push(Match { id: @log.size, round, players, score, sheet: @sheets.size - 1 })
+    remarks: List<Text> = if is_amendment { ["paired at line {line}"] } else { [] }
+    @matches.push(Match {
+      id: @log.size,
+      round,
+      players,
+      score,
+      first_score: score,
+      sheet: @sheets.size - 1,
+      remarks,
+    })
   }
+
+  for gone in before.filter(each => not @matches.has(each)) {
+    @scrapped.push((gone.id, "{title_with_score(gone)} at line {line}"))
+  }
+
+  seated = @matches.filter(each => each.round == round).flat_map(each => each.players)
+  var left_out = List<Text>()
+  for player, is_active in @is_active {
+    if is_active and not seated.has(player) { left_out.push("P{player}") }
+  }
+
+  @left_out[round] = left_out
 }
 
 fn Model.change_score(edit self, edit rng: Rng, at: Int) {
@@ -136,7 +174,8 @@ fn Model.change_score(edit self, edit rng: Rng, at: Int) {
     "{played.round} P{b} {score_text((lost, won, tied))} P{a}"
   }
 
-  match (played.score, rng.below(4)) {
+  before = played.score
+  match (before, rng.below(4)) {
     (some(_), 0) => {
       @log.push("retract {played.round} P{b} vs P{a}")
       played.score = none
@@ -149,6 +188,13 @@ fn Model.change_score(edit self, edit rng: Rng, at: Int) {
       @log.push("{if was is none { "result" } else { "correct" }} {slip}")
       played.score = (won, lost, tied)
     }
+  }
+
+  if played.first_score is none {
+    played.first_score = played.score
+    if played.round < @round { played.remarks.push("entered late at line {@log.size}") }
+  } else if played.score != before {
+    played.changed_at = @log.size
   }
 }
 
@@ -178,15 +224,67 @@ fn careless_tournament(seed: u64) -> Model {
   model
 }
 
-// Would putting right the scores on the sheet have changed either player's points?
-fn Model.is_affected(self, played: Match) -> Bool {
+// Would putting right the scores on the sheet have changed this player's points?
+fn Model.was_misled(self, played: Match, player: Int) -> Bool {
   sheet = @sheets[played.sheet]
   mended = @matches.filter(now => sheet.any(was => was.id == now.id and was.score is not none))
-  played.players.any(player => points(sheet, player) != points(mended, player))
+  points(sheet, player) != points(mended, player)
+}
+
+fn Model.is_affected(self, played: Match) -> Bool {
+  played.players.any(player => @was_misled(played, player))
 }
 
 fn title(played: Match, between: Str) -> Text {
   if played.players is [a, b] { "P{a} {between} P{b}" } else { "P{played.players[0]} (bye)" }
+}
+
+fn title_with_score(played: Match) -> Text { title(played, played.score.map(score_text) else "vs") }
+
+fn Model.played_row(self, played: Match) -> Text {
+  var notes = List<Text>()
+  if @is_affected(played) { notes.push("AFFECTED") }
+  if played.score is none { notes.push("no result") }
+  notes.extend(played.remarks)
+  if played.changed_at is some(line) {
+    notes.push("{if played.score is none { "retracted" } else { "corrected" }} at line {line}")
+  }
+
+  "{title_with_score(played)} {notes.join("; ")}".trim()
+}
+
+fn Model.effects(self, source: Match) -> List<Text> {
+  var rows = List<Text>()
+  for round in source.round + 1..=max_rounds {
+    for player in source.players {
+      played =
+        @matches.first_where(each => each.round == round and each.players.has(player)) else continue
+      seen = @sheets[played.sheet].filter(each => each.id == source.id and each.score is not none)
+      excess = points(seen, player) - points([source], player)
+      if seen.is_empty() or excess == 0 or not @was_misled(played, player) { continue }
+
+      amount = "{excess.abs().with_noun("point")} too {if excess > 0 { "many" } else { "few" }}"
+      rows.push("Round {round} {title(played, "vs")} P{player} had {amount}")
+    }
+  }
+
+  rows
+}
+
+// Returns nothing if the player was in the right group.
+fn Model.reasons(self, played: Match, player: Int) -> List<Text> {
+  sheet = @sheets[played.sheet]
+  earlier = @matches.filter(each => each.round < played.round)
+  if points(sheet, player) == points(earlier, player) { return [] }
+
+  var reasons = List<Text>()
+  for at, was in sheet {
+    if points([was], player) == points([earlier[at]], player) { continue }
+    cause = if was.score is none { "result was late" } else { "score was wrong" }
+    reasons.push("P{player}'s round {was.round} {cause}")
+  }
+
+  reasons
 }
 
 fn Model.wrong_groups(self) -> List<Text> {
@@ -194,20 +292,43 @@ fn Model.wrong_groups(self) -> List<Text> {
     earlier = @matches.filter(each => each.round < played.round)
     shown = played.players.map(player => "{points(@sheets[played.sheet], player)}").join(" vs ")
     real = played.players.map(player => "{points(earlier, player)}").join(" vs ")
-    if shown == real { none } else { "{played.round} {title(played, "vs")} {shown} {real}" }
+    why = played.players.flat_map(player => @reasons(played, player)).join("; ")
+    if shown == real { none } else { "{played.round} {title(played, "vs")} {shown} {real} {why}" }
   })
 }
 
-// Returns the rows under each heading that has these words, cut to their first `cells` columns.
-fn rows_under(printed: Str, words: Str, cells: Size = 7) -> List<Text> {
+fn Model.changed_standings(self) -> List<Text> {
+  uncorrected = @placings(@matches.map(each => Match { ..each, score: each.first_score }))
+  var rows = List<(Int, Text)>()
+  for player, now in @placings(@matches) {
+    was = uncorrected[player]
+    cells = List.filled_by(now.size, column => {
+      values: List<Int> = if was[column] == now[column] {
+        [now[column]]
+      } else {
+        [was[column], now[column]]
+      }
+
+      values.map(value => if column < 2 { "{value}" } else { percent(value) }).join(" -> ")
+    })
+
+    if was != now {
+      rows.push((now[0], "{cells[0]} P{player} {cells[1..].join(" ")}"))
+    }
+  }
+
+  rows.sorted_by(row => row.0).map(row => row.1)
+}
+
+// Returns the rows under each heading that has these words, with one space between their words.
+fn rows_under(printed: Str, words: Str) -> List<Text> {
   var rows = List<Text>(), is_inside = false
   for line in printed.lines() {
     if line.starts_with("=") or line.contains("Place  ") or line.contains("Paired on") { continue }
     if not line.starts_with(" ") {
       is_inside = line.contains(words)
     } else if is_inside {
-      row = line.split_text("  ").map(cell => cell.trim()).filter(cell => not cell.is_empty())
-      rows.push(row.first_items(cells).join(" "))
+      rows.push(line.words().list().join(" "))
     }
   }
 
@@ -219,13 +340,14 @@ test "the report agrees with a plain model" (seed: u64) {
   printed = report.write(replay(model.log.join("\n")))
 
   expect rows_under(printed, "on these standings") == model.standings_at_draws
-  expect rows_under(printed, "Played:", cells: 1)
-    == model.matches.map(played => title(played, played.score.map(score_text) else "vs"))
-  expect rows_under(printed, "Played:").map(row => row.contains("AFFECTED"))
-    == model.matches.map(played => model.is_affected(played))
-  affected = model.matches.filter(played => model.is_affected(played))
-  expect Set.of(rows_under(printed, "It affected:", cells: 2))
-    == Set.of(affected.map(played => "Round {played.round} {title(played, "vs")}"))
-  expect rows_under(printed, "Wrong points groups", cells: 4) == model.wrong_groups()
+  expect rows_under(printed, "Played:") == model.matches.map(played => model.played_row(played))
+  expect rows_under(printed, "Scrapped:") == model.scrapped.sorted().map(each => each.1)
+  expect rows_under(printed, "Left without") == model.left_out.values().flat_map(names => names)
+  expect rows_under(printed, "It affected:") == model.matches.flat_map(each => model.effects(each))
+  expect rows_under(printed, "Wrong points groups") == model.wrong_groups()
+  expect rows_under(printed, "as it was first entered") == model.changed_standings()
   expect rows_under(printed, "Final places") == model.standings(model.matches)
+
+  missing = model.matches.count(each => each.score is none)
+  expect printed.contains("provisional: there's no result for {missing} match") == (missing > 0)
 }
