@@ -54,20 +54,42 @@ if the draw had them on other points than the earlier rounds had really earned t
 result can cause too. [NOTES.md](NOTES.md) has the finer rules and the open questions.
 
 ## What's proved, and what's tested
-These are proved of the replayed tournament, for every log:
+These are proved for every log, of the values that the report is printed from. The numbers are those
+of the rules in [NOTES.md](NOTES.md).
 
-- Nobody has more than one surviving match or bye in a round, or plays against themselves.
-- No result, correction, entry or withdrawal changes who played whom.
-- A match is marked as affected only if, when it was paired, one of its players had a score in force
-  from an earlier round that was later corrected. Late results alone never mark a match, and a
-  score is only blamed for matches that were paired while it was wrong.
-- No line changes the score that a match had at an earlier draw.
-- The scorecard that a player's points come from has each of their surviving matches and byes once,
-  and nothing else. A score gives 3 points to the winner and none to the loser, or 1 to each.
-- A wrong points group always has a reason.
+1. Nobody has more than one surviving match or bye in a round, or plays against themselves. A match
+   or a bye seats the players that it names. Pairing a round again scraps all of its tables, and an
+   amendment scraps just those of the players whom it seats.
+2. No result, correction, entry or withdrawal changes who played whom. A score goes to the named
+   players' match in the named round, from the side of whoever is named first, and to no other
+   match. If they were paired twice, it goes to the later match, and never past a surviving one.
+3. A match or a bye is marked as affected exactly when earlier rounds' scores that were in force at
+   its draw, and were later corrected, together changed the points of one of its players. A score
+   is blamed for exactly those later rounds' matches that one of its own players took wrong points
+   from it into, unless that player's wrong scores cancelled out.
+4. A draw goes by the players and the scores as they stood at its line, and its standings count
+   only earlier rounds. No later line changes its players, their points, tiebreaks or places.
+5. Final places list each player once, on the sum of their surviving matches and byes at their last
+   scores: 3 points for a win or a bye, and 1 for a tie. There and at each draw, a place is one more
+   than the number of players who are ahead on points or tiebreaks, so nobody is placed below or
+   level with a player who has fewer points.
+6. Every line is read, and every event that's found in one is applied. Otherwise the log is
+   refused, with the number of the line at fault. An event is refused exactly when the rules don't
+   allow it, which [src/event_rules.stet](src/event_rules.stet) spells out.
 
-The rest is only tested: reading and refusing lines, which tables a second draw scraps, which match
-a score goes to, that no affected match or wrong group is missed, adding up points, tiebreaks,
-places, and printing the report. The tests compare the report with a separate plain model on
-generated tournaments, and run the built program on 2,000 players and 15 rounds, which takes under a
-second.
+A player is in the wrong points group exactly when their points from earlier rounds were different
+at the draw than at the end. There's always a reason, and the reasons are just the miscounted
+matches, each rightly called a wrong score or a late result.
+
+The proofs don't say that the program finishes without a crash. That's only tested, as are these:
+
+- Which event a line's text stands for, or that it's blank or a comment, and which spellings are the
+  same name.
+- The values of OMW%, GW% and OGW%. The proofs rank by them, whatever they are.
+- That a score's affected matches are listed once each, and in order.
+- The printed report: that it shows the proved values under the right names and headings, and all
+  that it works out itself, which is the remarks, a score's history, who was left out, the changed
+  places and tiebreaks, and whether the places are provisional.
+
+The tests compare the report with a separate plain model on generated tournaments, and run the built
+program on 2,000 players and 15 rounds, which takes under a second.

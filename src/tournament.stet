@@ -79,6 +79,7 @@ pub fn replay(log: [u8]) -> Tournament {
 
   var tournament = Tournament {}, line = 0
   for text in (log.strip_prefix("\u{feff}") else log).split('\n') {
+    spec before = tournament
     line += 1
     event = events.parse(text) catch error { fail BadLine { line, message: error.message } }
     if event is some(happened) {
@@ -86,6 +87,9 @@ pub fn replay(log: [u8]) -> Tournament {
         fail BadLine { line, message: refusal.message() }
       }
     }
+
+    // This holds the whole loop to rule 4, and not just `apply`.
+    prove keeps_past(before, tournament)
   }
 
   tournament
