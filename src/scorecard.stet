@@ -91,7 +91,7 @@ fn Scorecard.new(tournament: Tournament, player: PlayerId) -> Scorecard {
   }
 
   claim every at in 1..result.played.size { result.played[at - 1].round < result.played[at].round }
-  claim result.follows(tournament.rounds)
+  claim result.player == player and result.follows(tournament.rounds)
 
   var played = List<Played>()
   for at, round in tournament.rounds {
