@@ -187,9 +187,6 @@ pub proof fn wrong_group_agrees_with_mark(card: Scorecard, played: Played) {
   claim points_group(card, played).is_wrong() == was_misplaced(card, played)
 
   draw = played.pairing.draw
-  prove every each in earlier_than(card, played) {
-    wrong_points(each.pairing, card.player, draw) == excess_points(each.pairing, card.player, draw)
-  }
 
   sum_same(
     earlier_than(card, played),

@@ -161,10 +161,6 @@ fn assign_places(edit standings: [Standing]) {
   claim is_placed_in_order(standings)
 
   for at in 0..standings.size {
-    invariant every each, was in old standings {
-      identical(standings[each], Standing { ..was, place: standings[each].place })
-    }
-
     invariant every done in 0..at { is_place_of(old standings, done, standings[done].place) }
 
     proof can_be_sorted(old standings)

@@ -30,6 +30,7 @@ pub type Tournament {
     id < @players.size and unicode.name_key(@players[id].name) == key
   }
   claim every id, player in @players { @ids.get(unicode.name_key(player.name)) == id }
+  // A draw's round and its players are never removed.
   claim every draw in @draws {
     1 <= draw.round <= @rounds.size and draw.roster.size <= @players.size
   }

@@ -3,6 +3,7 @@ part of standings
 proof fn can_be_sorted(standings: [Standing]) {
   claim is_strict_weak_order(standings, outranks)
 
+  // Each tiebreak is an order, so taking them in turn is one too.
   prove every a in standings {
     every b in standings {
       every c in standings {
@@ -21,6 +22,7 @@ proof fn is_better_is_an_order(a: Fraction?, b: Fraction?, c: Fraction?) {
   claim if is_better(b, a) { is_better(b, c) or is_better(c, a) }
   claim if is_better(c, b) { is_better(c, a) or is_better(a, b) }
 
+  // A missing rate is below all the others, which leaves the case of three fractions.
   if (a, b, c) is (some(x), some(y), some(z)) {
     exceeds_is_an_order(x, y, z)
     exceeds_is_an_order(y, z, x)
