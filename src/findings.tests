@@ -74,3 +74,15 @@ test "rounding doesn't hide a changed tiebreak" {
   tournament = after_first_draw("result 1 Ann 2-1 Bo\ncorrect 1 Ann 200001-100000 Bo")
   expect changed_standings(tournament, scorecards(tournament)).contains("66.67 -> 66.67")
 }
+
+test "a result that came in on time and was retracted isn't called late" {
+  tournament = after_first_draw("""
+    result 1 Ann 2-0 Bo
+    retract 1 Ann vs Bo
+    pair 2
+    match Ann vs Cy
+    result 1 Ann 2-0 Bo
+    """)
+  expect wrong_groups(tournament, scorecards(tournament)).lines()[3..]
+    == ["      2  Ann vs Cy  0 vs 3     3 vs 3     Ann's round 1 score was retracted"]
+}
