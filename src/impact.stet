@@ -199,8 +199,13 @@ pub proof fn wrong_group_agrees_with_mark(card: Scorecard, played: Played) {
 // Says why a match gave the player the wrong points at a draw, if it did.
 fn miscount(pairing: Pairing, player: PlayerId, draw: DrawId) -> Cause? {
   claim (result == Cause.wrong_score) == (wrong_points(pairing, player, draw) != 0)
-  claim (result == Cause.late_result)
-    == (pairing.score_at(draw) is none and pairing.points_for(player, :final) > 0)
+  claim (result is none)
+    == (pairing.points_for(player, :at_draw(draw)) == pairing.points_for(player, :final))
+
+  // Nobody is blamed for a late slip if anything had been entered for their match by the draw.
+  claim if result is some(cause) {
+    (cause is :late_result) == every entry in pairing.entries { entry.next_draw > draw }
+  }
 
   if pairing.points_for(player, :at_draw(draw)) == pairing.points_for(player, :final) {
     return none
