@@ -37,7 +37,8 @@ SPEC.md is a short brief. These are the choices that it left open, for the owner
   is accepted, and only changes the score that's shown beside it.
 - The standings at a draw count only earlier rounds, even if its own round has some results.
 - Being paired up or down on the right points isn't a wrong points group.
-- A result is called late if a later round was paired before it was first entered.
+- A result is called late if a later round was paired before it was first entered. At a draw
+  that was made while it was taken back, it's called retracted.
 - Changed places and tiebreaks compare the final standings with those that the same matches would
   give at their first scores.
 - Tiebreaks are compared exactly, so two that print alike can differ. A missing one ranks last.

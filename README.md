@@ -50,8 +50,9 @@ No share counts for less than a third. A `-` means that there's no score to go b
 
 A match or a bye is **affected** if scores that were in force at its draw, and were later corrected,
 changed the points that one of its players was paired on. A player was in the **wrong points group**
-if the draw had them on other points than the earlier rounds had really earned them, which a late
-result can cause too. [NOTES.md](NOTES.md) has the finer rules and the open questions.
+if the draw had them on other points than the earlier rounds had really earned them, which can also
+happen if a result was late, or had been retracted at the time. [NOTES.md](NOTES.md) has the finer
+rules and the open questions.
 
 ## What's proved, and what's tested
 These are proved for every log, of the values that the report is printed from. The numbers are those
@@ -79,7 +80,7 @@ of the rules in [NOTES.md](NOTES.md).
 
 A player is in the wrong points group exactly when their points from earlier rounds were different
 at the draw than at the end. There's always a reason, and the reasons are just the miscounted
-matches, each rightly called a wrong score or a late result.
+matches, each rightly called a wrong score, a late result or a retracted score.
 
 The proofs don't say that the program finishes without a crash. That's only tested, as are these:
 

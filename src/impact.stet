@@ -131,9 +131,10 @@ pub fn effects_of(cards: [Scorecard], source: Played) -> List<Effect> {
   effects.sorted_by(effect => effect.played.round)
 }
 
-pub table Cause | words: Str {
-  wrong_score   | "score was wrong"
-  late_result   | "result was late"
+pub table Cause   | words: Str {
+  wrong_score     | "score was wrong"
+  late_result     | "result was late"
+  retracted_score | "score was retracted"
 }
 
 // The points that a player was paired on, the points that the earlier rounds had really earned
@@ -211,5 +212,10 @@ fn miscount(pairing: Pairing, player: PlayerId, draw: DrawId) -> Cause? {
     return none
   }
 
-  if pairing.score_at(draw) is none { :late_result } else { :wrong_score }
+  if pairing.score_at(draw) is not none { return :wrong_score }
+  if pairing.entries.any(entry => entry.next_draw <= draw) {
+    :retracted_score
+  } else {
+    :late_result
+  }
 }

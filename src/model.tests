@@ -280,7 +280,12 @@ fn Model.reasons(self, played: Match, player: Int) -> List<Text> {
   var reasons = List<Text>()
   for at, was in sheet {
     if points([was], player) == points([earlier[at]], player) { continue }
-    cause = if was.score is none { "result was late" } else { "score was wrong" }
+    cause = match (was.first_score, was.score) {
+      (none, _) => "result was late"
+      (_, none) => "score was retracted"
+      else => "score was wrong"
+    }
+
     reasons.push("P{player}'s round {was.round} {cause}")
   }
 
