@@ -40,6 +40,11 @@ test "an amendment shows the score that it scrapped, and whom it left out" {
     """)
 }
 
+test "a player who was left out and went home isn't hidden by a later draw" {
+  lines = "pair 2\nmatch Ann vs Bo\nwithdraw Cy\n{each("", "amend 2", "pair 2\nmatch Bo vs Ann")}"
+  expect report_after(lines).contains("Left without a match or a bye:\n  Cy\n\n")
+}
+
 test "points out a player who was paired after withdrawing" {
   expect report_after("withdraw Cy\npair 2\nbye Cy").contains("  Cy (bye)  Cy had withdrawn\n")
   expect not report_after("pair 2\nbye Cy\nwithdraw Cy").contains("had withdrawn")
