@@ -41,8 +41,8 @@ data Model {
   matches: List<Match> = [],
   sheets: List<List<Match>> = [],
   standings_at_draws: List<Text> = [],
-  scrapped: List<(Int, Text)> = [],        // Each has its match's id, and its row in the report.
-  left_out: Map<Int, List<Text>> = Map(),  // These are the players who had no seat in each round.
+  scrapped: List<(Int, Text)> = [],       // Each has its match's id, and its row in the report.
+  left_out: Map<Int, List<Int>> = Map(),  // These are the players who had no seat in each round.
 }
 
 fn score_text(score: (Int, Int, Int)) -> Text {
@@ -131,7 +131,8 @@ fn Model.draw(edit self, edit rng: Rng, is_amendment: Bool) {
 
   var waiting = List<Int>()
   for player, is_active in @is_active {
-    if is_active and (not is_amendment or rng.below(2) == 0) { waiting.push(player) }
+    is_passed_over = rng.below(if is_amendment { 2 } else { 10 }) == 0
+    if is_active and not is_passed_over { waiting.push(player) }
   }
 
   rng.shuffle(edit waiting)
@@ -155,13 +156,14 @@ fn Model.draw(edit self, edit rng: Rng, is_amendment: Bool) {
     @scrapped.push((gone.id, "{title_with_score(gone)} at line {line}"))
   }
 
+  // Once a player has been left out, only a seat takes them off the list.
   seated = @matches.filter(each => each.round == round).flat_map(each => each.players)
-  var left_out = List<Text>()
+  edit left_out = @left_out.get_or_insert(round, [])
   for player, is_active in @is_active {
-    if is_active and not seated.has(player) { left_out.push("P{player}") }
+    if is_active { left_out.push_unique(player) }
   }
 
-  @left_out[round] = left_out
+  left_out.retain(player => not seated.has(player))
 }
 
 fn Model.change_score(edit self, edit rng: Rng, at: Int) {
@@ -347,7 +349,8 @@ test "the report agrees with a plain model" (seed: u64) {
   expect rows_under(printed, "on these standings") == model.standings_at_draws
   expect rows_under(printed, "Played:") == model.matches.map(played => model.played_row(played))
   expect rows_under(printed, "Scrapped:") == model.scrapped.sorted().map(each => each.1)
-  expect rows_under(printed, "Left without") == model.left_out.values().flat_map(names => names)
+  expect rows_under(printed, "Left without")
+    == model.left_out.values().flat_map(players => players.sorted().map(player => "P{player}"))
   expect rows_under(printed, "It affected:") == model.matches.flat_map(each => model.effects(each))
   expect rows_under(printed, "Wrong points groups") == model.wrong_groups()
   expect rows_under(printed, "as it was first entered") == model.changed_standings()
