@@ -46,7 +46,8 @@ SPEC.md is a short brief. These are the choices that it left open, for the owner
 - Rounds are paired in order from 1, and only the latest can be paired again or amended.
 - A draw that seats someone twice is refused. One that seats a withdrawn player, or leaves out an
   active one, is accepted as what happened, and the report points it out unless a later draw mends
-  it. Nobody gets a bye or a forfeit that isn't in the log.
+  it. Only a seat mends being left out, even if the player has withdrawn since. Nobody gets a bye or
+  a forfeit that isn't in the log.
 - Repeating the score that's in force changes nothing. A second `result` with another score is
   refused, and so is changing a score that isn't there, or entering or withdrawing twice in a row.
 - Lines end with LF or CR LF. Any other line break between two words, such as a lone CR, is refused,

@@ -104,14 +104,13 @@ fn scrapped_rows(tournament: Tournament, round: Round) -> List<List<Text>> {
   rows
 }
 
+// Lists the players who were active at any of the round's draws, and have had no seat since.
 fn unseated_rows(tournament: Tournament, number: Int) -> List<List<Text>> {
-  draw = tournament.draws.last_where(each => each.round == number)
-    else panic("a round begins with a draw")
   var rows = List<List<Text>>()
-  for id, player in draw.roster {
-    if not player.is_withdrawn and not tournament.rounds[number - 1].is_seated(id) {
-      rows.push([player.name])
-    }
+  for id, player in tournament.players {
+    draw = tournament.draws.find_last_where(each => each.round == number and each.has_active(id))
+      else continue
+    if not tournament.rounds[number - 1].had_seat_after(draw, id) { rows.push([player.name]) }
   }
 
   rows

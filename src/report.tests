@@ -45,6 +45,11 @@ test "a player who was left out and went home isn't hidden by a later draw" {
   expect report_after(lines).contains("Left without a match or a bye:\n  Cy\n\n")
 }
 
+test "a player who withdraws from their table wasn't left out" {
+  lines = "withdraw Bo\n{each("amend 1\nbye Ann", "pair 1\nmatch Ann vs Cy")}"
+  expect not report_after(lines).contains("Left without")
+}
+
 test "points out a player who was paired after withdrawing" {
   expect report_after("withdraw Cy\npair 2\nbye Cy").contains("  Cy (bye)  Cy had withdrawn\n")
   expect not report_after("pair 2\nbye Cy\nwithdraw Cy").contains("had withdrawn")

@@ -74,8 +74,15 @@ pub spec fn is_between(pairing: Pairing, a: PlayerId, b: PlayerId) -> Bool {
 
 pub fn Round.new() -> Round { Round { pairings: [] } }
 
-pub fn Round.is_seated(self, player: PlayerId) -> Bool {
+fn Round.is_seated(self, player: PlayerId) -> Bool {
   @pairings.any(pairing => holds(pairing, player))
+}
+
+// The player had a table once this draw was made, or was given one by a later draw.
+pub fn Round.had_seat_after(self, draw: DrawId, player: PlayerId) -> Bool {
+  @pairings.any(pairing => {
+    pairing.seats(player) and not (pairing.scrapped_by is some(scrapper) and scrapper <= draw)
+  })
 }
 
 // Returns the player's surviving match or bye.

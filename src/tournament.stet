@@ -18,6 +18,11 @@ pub data Draw {
   roster: List<Player>,  // These are the players as they were at the draw.
 }
 
+// The player had entered by this draw, and hadn't withdrawn.
+pub fn Draw.has_active(self, player: PlayerId) -> Bool {
+  player < @roster.size and not @roster[player].is_withdrawn
+}
+
 pub type Tournament {
   pub readonly players: List<Player> = [],
   pub readonly rounds: List<Round> = [],
