@@ -71,6 +71,11 @@ test "a name is the same in any case, and however its accents were typed" {
     == Player { name: "Éd", is_withdrawn: true }
 }
 
+test "a zero-width space can't give a player a second seat in a round" {
+  expect refusal("enter Ann\u{200b}\namend 1\nbye Ann\u{200b}")
+    == "10: Ann\u{200b} has already entered"
+}
+
 test "reads a log that was saved on Windows" {
   expect replay("\u{feff}enter Ann\r\n\r\nenter Bo\r\n").players.map(player => player.name)
     == ["Ann", "Bo"]
