@@ -76,6 +76,28 @@ test "a zero-width space can't give a player a second seat in a round" {
     == "10: Ann\u{200b} has already entered"
 }
 
+test "no invisible character makes a new player, wherever it is in a name" {
+  spelling = each("_Ann Lee", "A_nn Lee", "Ann _ Lee", "Ann Lee_", "Ann Lee _", "_ A__nn_ _Lee")
+  for code in 0..=0x10ffff {
+    char = Char.of(u32(code)) else continue
+
+    // Those that change the direction of text are refused as control characters.
+    if not unicode.is_default_ignorable(char) or char.is_unsafe_to_print() { continue }
+
+    name = spelling.replace("_", "{char}")
+    expect replay("enter Ann Lee\nwithdraw Ann Lee\nenter {name}").players
+      == [Player { name: "Ann Lee" }]
+    expect replay("enter {name}\nwithdraw Ann Lee").players == [Player { name, is_withdrawn: true }]
+    expect replay("enter {char} {char}") fails BadLine { message: "expected a player's name", .. }
+  }
+}
+
+test "names that look different are different players" {
+  expect replay(
+    "enter Jo Ann\nenter {each("JoAnn", "Jo-Ann", "Jó Ann", "Jo Ann#2", "Jo")}"
+  ).players.size == 2
+}
+
 test "reads a log that was saved on Windows" {
   expect replay("\u{feff}enter Ann\r\n\r\nenter Bo\r\n").players.map(player => player.name)
     == ["Ann", "Bo"]
