@@ -50,5 +50,7 @@ SPEC.md is a short brief. These are the choices that it left open, for the owner
   a forfeit that isn't in the log.
 - Repeating the score that's in force changes nothing. A second `result` with another score is
   refused, and so is changing a score that isn't there, or entering or withdrawing twice in a row.
+- Names are the same if they differ only in case, spacing, how an accent was typed, or invisible
+  characters. A name with nothing visible in it is refused. The first spelling is the one printed.
 - Lines end with LF or CR LF. Any other line break between two words, such as a lone CR, is refused,
   even in a comment.

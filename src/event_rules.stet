@@ -1,7 +1,7 @@
 // What each kind of event has to do to the tournament. Only claims use these.
 part of tournament
 
-spec fn Tournament.player_named(self, name: Str) -> PlayerId? { @ids.get(unicode.name_key(name)) }
+spec fn Tournament.player_named(self, name: Str) -> PlayerId? { @ids.get(name_key(name)) }
 
 // Every draw of `was` still has its roster and its scores, and only the latest round's tables can
 // have changed.

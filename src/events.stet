@@ -5,6 +5,16 @@ import ./score { Score }
 // A player's name as it was typed, with one space between its words.
 pub type Name = Text
 
+// Two names are the same player's if they have the same key.
+pub fn name_key(name: Str) -> Text { unicode.name_key(visible_part(name)) }
+
+// Leaves out what a pasted name can hold unseen, such as a zero-width space or a soft hyphen. The
+// report keeps those, since some scripts and emoji need them.
+fn visible_part(name: Str) -> Text {
+  visible = unicode.split_where(name, unicode.is_default_ignorable).join("")
+  unicode.words(visible).join(" ")
+}
+
 pub type RoundNumber = Int where it >= 1
 
 // A full draw replaces all of its round's tables. An amendment replaces only the tables of the
@@ -100,7 +110,7 @@ fn names_around(words: [Str], at: Int) -> (Name, Name) {
 
 // A name needs no quotes, because it can't hold either of the words that separate two names.
 fn parse_name(words: [Str]) -> Name {
-  if words.is_empty() { fail SyntaxError.missing_name }
+  if words.all(word => visible_part(word).is_empty()) { fail SyntaxError.missing_name }
   if words.any(word => is_versus(word) or Score.parse(word) is not none) {
     fail SyntaxError.bad_name
   }

@@ -1,8 +1,7 @@
 // Replays the log's events, and keeps all that happened, including what was later undone.
 part event_rules
 
-import unicode
-import ./events { DrawKind, Event, Name, RoundNumber, ScoreChange, ScoreLine }
+import ./events { DrawKind, Event, Name, RoundNumber, ScoreChange, ScoreLine, name_key }
 import ./pairing { DrawId, Entry, Pairing, PlayerId }
 import ./round {
   Round, has_same_matches, is_all_scrapped, is_between, is_table_added, keeps_past_scores,
@@ -31,10 +30,8 @@ pub type Tournament {
   open_draw: DrawId? = none,  // This is the draw whose tables are being listed.
 }
   // A name finds the player who entered under it, and nobody else.
-  claim every key, id in @ids {
-    id < @players.size and unicode.name_key(@players[id].name) == key
-  }
-  claim every id, player in @players { @ids.get(unicode.name_key(player.name)) == id }
+  claim every key, id in @ids { id < @players.size and name_key(@players[id].name) == key }
+  claim every id, player in @players { @ids.get(name_key(player.name)) == id }
   // A draw's round and its players are never removed.
   claim every draw in @draws {
     1 <= draw.round <= @rounds.size and draw.roster.size <= @players.size
@@ -143,12 +140,12 @@ fn Tournament.apply(edit self, line: Int, event: Event) {
 }
 
 fn Tournament.id_of(self, name: Str) -> PlayerId {
-  @ids.get(unicode.name_key(name)) else fail Refusal.not_entered(name)
+  @ids.get(name_key(name)) else fail Refusal.not_entered(name)
 }
 
 // A player who has withdrawn may come back.
 fn Tournament.enter(edit self, name: Str) {
-  key = unicode.name_key(name)
+  key = name_key(name)
   if @ids.get(key) is some(id) {
     if not @players[id].is_withdrawn { fail Refusal.already_entered(name) }
     @players[id].is_withdrawn = false

@@ -1,3 +1,5 @@
+import unicode
+
 // Replays these lines after the first draw, which ends on line 9.
 fn after_first_draw(lines: Str) -> Tournament {
   replay("""
