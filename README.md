@@ -74,9 +74,10 @@ of the rules in [NOTES.md](NOTES.md).
    scores: 3 points for a win or a bye, and 1 for a tie. There and at each draw, a place is one more
    than the number of players who are ahead on points or tiebreaks, so nobody is placed below or
    level with a player who has fewer points.
-6. Every line is read, and every event that's found in one is applied. Otherwise the log is
-   refused, with the number of the line at fault. An event is refused exactly when the rules don't
-   allow it, which [src/event_rules.stet](src/event_rules.stet) spells out.
+6. Every line is read whole and in its turn, every event that's found in one is applied under that
+   line's number, and nothing else changes the tournament. Otherwise the log is refused, with the
+   number of the line at fault. An event is refused exactly when the rules don't allow it, which
+   [src/event_rules.stet](src/event_rules.stet) spells out.
 
 A player is in the wrong points group exactly when their points from earlier rounds were different
 at the draw than at the end. There's always a reason, and the reasons are just the miscounted

@@ -18,6 +18,12 @@ pub proof fn more_lines_keep_past(first: Tournament, second: Tournament, third: 
   claim keeps_past(first, third)
 }
 
+// The tournament is as the latest event left it, or empty if there hasn't been one.
+spec fn is_as_last_left(tournament: Tournament) -> Bool {
+  Tournament.apply never called and tournament == Tournament {}
+    or last Tournament.apply(left) returned _ and tournament == left
+}
+
 spec fn Tournament.allows(self, event: Event) -> Bool {
   match event {
     :enter(name) => not @is_playing(name)

@@ -72,16 +72,26 @@ pub data BadLine { line: Int, message: Text }
 
 pub fn replay(log: [u8]) -> Tournament {
   // Every line is read, every event is applied, and no refusal is passed over.
-  claim if succeeds {
-    events.parse.calls.size == (log.strip_prefix("\u{feff}") else log).parts('\n').size
-  }
-
+  spec lines = (log.strip_prefix("\u{feff}") else log).parts('\n')
+  claim if succeeds { events.parse.calls.size == lines.size }
   claim after events.parse returned some(parsed) { Tournament.apply(event: parsed) called }
   claim fails == (events.parse failed _ or Tournament.apply failed _)
   claim if fails BadLine { line, .. } { line == events.parse.calls.size }
 
+  // Each line is read whole and in its turn, and an event is applied under its own line's number.
+  claim before events.parse(text) { text == lines[events.parse.calls.size] }
+  claim before Tournament.apply(_, line, event) {
+    line == events.parse.calls.size and last events.parse returned some(parsed) and parsed == event
+  }
+
+  // Nothing but the events changes the tournament, between them or afterward.
+  claim before Tournament.apply(tournament) { is_as_last_left(tournament) }
+  claim if succeeds { is_as_last_left(result) }
+
   var tournament = Tournament {}, line = 0
   for text in (log.strip_prefix("\u{feff}") else log).split('\n') {
+    invariant is_as_last_left(tournament)
+
     spec before = tournament
     line += 1
     event = events.parse(text) catch error { fail BadLine { line, message: error.message } }
