@@ -31,7 +31,7 @@ data Match {
   first_score: (Int, Int, Int)?,
   sheet: Int,
   remarks: List<Text>,
-  changed_at: Int? = none,
+  slips: List<(Int, (Int, Int, Int)?)> = [],  // These are the lines that changed its score.
 }
 
 data Model {
@@ -40,6 +40,8 @@ data Model {
   round: Int = 0,
   matches: List<Match> = [],
   sheets: List<List<Match>> = [],
+  sheet_lines: List<Int> = [],
+  draw_headings: List<Text> = [],
   standings_at_draws: List<Text> = [],
   scrapped: List<(Int, Text)> = [],       // Each has its match's id, and its row in the report.
   left_out: Map<Int, List<Int>> = Map(),  // These are the players who had no seat in each round.
@@ -119,7 +121,14 @@ fn Model.enter_or_withdraw(edit self, edit rng: Rng) {
   @log.push("{if @is_active[player] { "enter" } else { "withdraw" }} P{player}")
 }
 
-fn Model.draw(edit self, edit rng: Rng, is_amendment: Bool) {
+table DrawAction | heading: Str {
+  pair           | "Paired"
+  pair_again     | "Paired again"
+  amend          | "Amended"
+}
+
+fn Model.draw(edit self, edit rng: Rng, action: DrawAction) {
+  is_amendment = action is :amend
   round = @round
   @log.push("{if is_amendment { "amend" } else { "pair" }} {round}")
   line = @log.size
@@ -128,11 +137,14 @@ fn Model.draw(edit self, edit rng: Rng, is_amendment: Bool) {
   if round > 1 { @standings_at_draws.append(@standings(sheet)) }
   if not is_amendment { @matches = sheet }
   @sheets.push(sheet)
+  @sheet_lines.push(line)
+  @draw_headings.push("{action.heading} at line {line}")
 
   var waiting = List<Int>()
   for player, is_active in @is_active {
     is_passed_over = rng.below(if is_amendment { 2 } else { 10 }) == 0
-    if is_active and not is_passed_over { waiting.push(player) }
+    is_listed = is_active or rng.below(4) == 0
+    if is_listed and not is_passed_over { waiting.push(player) }
   }
 
   rng.shuffle(edit waiting)
@@ -140,7 +152,11 @@ fn Model.draw(edit self, edit rng: Rng, is_amendment: Bool) {
     @matches.retain(each => each.round < round or not players.any(one => each.players.has(one)))
     @log.push(if players is [a, b] { "match P{a} vs P{b}" } else { "bye P{players[0]}" })
     score: (Int, Int, Int)? = if players.size == 1 { (2, 0, 0) } else { none }
-    remarks: List<Text> = if is_amendment { ["paired at line {line}"] } else { [] }
+    var remarks: List<Text> = if is_amendment { ["paired at line {line}"] } else { [] }
+    for player in players {
+      if not @is_active[player] { remarks.push("P{player} had withdrawn") }
+    }
+
     @matches.push(Match {
       id: @log.size,
       round,
@@ -195,9 +211,9 @@ fn Model.change_score(edit self, edit rng: Rng, at: Int) {
   if played.first_score is none {
     played.first_score = played.score
     if played.round < @round { played.remarks.push("entered late at line {@log.size}") }
-  } else if played.score != before {
-    played.changed_at = @log.size
   }
+
+  if played.score != before { played.slips.push((@log.size, played.score)) }
 }
 
 fn careless_tournament(seed: u64) -> Model {
@@ -209,12 +225,12 @@ fn careless_tournament(seed: u64) -> Model {
 
   for round in 1..=max_rounds {
     model.round = round
-    model.draw(edit rng, false)
+    model.draw(edit rng, :pair)
     for _ in 0..rng.below(6) {
       match rng.below(8) {
         0 => model.enter_or_withdraw(edit rng)
-        1 => model.draw(edit rng, false)
-        2 => model.draw(edit rng, true)
+        1 => model.draw(edit rng, :pair_again)
+        2 => model.draw(edit rng, :amend)
         else => for at in 0..model.matches.size {
           odds = if model.matches[at].score is none { 2 } else { 6 }
           if rng.below(odds) == 0 { model.change_score(edit rng, at) }
@@ -248,11 +264,36 @@ fn Model.played_row(self, played: Match) -> Text {
   if @is_affected(played) { notes.push("AFFECTED") }
   if played.score is none { notes.push("no result") }
   notes.extend(played.remarks)
-  if played.changed_at is some(line) {
+  if played.slips is [_, .., (line, _)] {
     notes.push("{if played.score is none { "retracted" } else { "corrected" }} at line {line}")
   }
 
   "{title_with_score(played)} {notes.join("; ")}".trim()
+}
+
+// A wrong slip was in force at each draw whose scoresheet has it as the match's latest.
+fn Model.history(self, source: Match) -> List<Text> {
+  var rows = List<Text>()
+  for slip in source.slips {
+    (line, score) = slip
+    var draws = List<Text>()
+    for at, sheet in @sheets {
+      if sheet.any(each => each.slips.last() == slip) { draws.push("line {@sheet_lines[at]}") }
+    }
+
+    entered = "line {line} {title_with_score(Match { ..source, score })}"
+    rows.push(
+      if score is none {
+        "line {line} retracted"
+      } else if score == source.score or draws.is_empty() {
+        entered
+      } else {
+        "{entered} in force at {draws.size.with_noun("draw")}: {draws.join(", ")}"
+      }
+    )
+  }
+
+  rows
 }
 
 fn Model.effects(self, source: Match) -> List<Text> {
@@ -355,6 +396,16 @@ test "the report agrees with a plain model" (seed: u64) {
   expect rows_under(printed, "Wrong points groups") == model.wrong_groups()
   expect rows_under(printed, "as it was first entered") == model.changed_standings()
   expect rows_under(printed, "Final places") == model.standings(model.matches)
+
+  corrected = model.matches.filter(each => each.slips.size > 1)
+  expect printed.lines().count(line => line.starts_with("It affected")) == corrected.size
+  for source in corrected {
+    expect rows_under(printed, "Round {source.round}, {title(source, "vs")}:")
+      == model.history(source)
+  }
+
+  draws = printed.lines().filter(line => not line.starts_with(" ") and line.contains(" at line "))
+  expect draws.map(line => "{line.cut(',').0}") == model.draw_headings
 
   missing = model.matches.count(each => each.score is none)
   expect printed.contains("provisional: there's no result for {missing} match") == (missing > 0)
