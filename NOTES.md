@@ -17,6 +17,20 @@ SPEC.md is a short brief. These are the choices that it left open, for the owner
   affected. It can still put someone in the wrong points group, which is reported separately.
 - **Does a match that was scrapped by a second draw count, if it already had a result?** It
   doesn't, even if the same two players meet again. The report shows it, with its score.
+- **Should a draw with no tables be refused?** It's accepted. So a stray second `pair 3` scraps all
+  of round 3 and its results. The round's section shows that, but the final places carry no warning.
+- **Is a match affected if a late result made up for a wrong score?** It's marked, and the player is
+  said to have had too many points, though their total was right. It could be left unmarked, as it
+  is when two wrong scores cancel out.
+- **Is a score wrong if it was retracted and never entered again?** It counts as corrected, so it
+  marks matches as affected, though the log never says who won. They could be left unmarked.
+- **What should changed places and tiebreaks be measured from?** The final standings are compared
+  with those that the same matches would give at their first scores. So a right score that was
+  changed by mistake and then restored shows no change there, even if a round was paired on it. They
+  could be compared with the standings that were announced, if the log said when that was.
+- **How does the shop tell two players with one name apart?** `Sam #2` is read as Sam and a comment.
+  So if `Sam #1` has withdrawn, `enter Sam #2` brings him back, with his points. `Sam#2` and `Sam 2`
+  are separate players. A comment could be made to need a space after its `#`.
 
 ## Rules that must always hold
 1. Nobody has more than one surviving match or bye in a round.
@@ -30,8 +44,8 @@ SPEC.md is a short brief. These are the choices that it left open, for the owner
 
 ## Other rules
 - A match's last score is taken as the true one. If a correction is undone, it was the mistake.
-- A score that's retracted for good counts as corrected. A match with no score counts for nothing,
-  in points or in tiebreaks, and the final places are then called provisional.
+- A match with no score counts for nothing, in points or in tiebreaks, and the final places are then
+  called provisional.
 - If a player's wrong scores cancel out at a draw, they don't affect that player's match.
 - A scrapped match is never marked as affected, or listed under the corrected scores. A slip for one
   is accepted, and only changes the score that's shown beside it.
@@ -39,8 +53,6 @@ SPEC.md is a short brief. These are the choices that it left open, for the owner
 - Being paired up or down on the right points isn't a wrong points group.
 - A result is called late if a later round was paired before it was first entered. At a draw
   that was made while it was taken back, it's called retracted.
-- Changed places and tiebreaks compare the final standings with those that the same matches would
-  give at their first scores.
 - Tiebreaks are compared exactly, so two that print alike can differ. A missing one ranks last.
 - A match with as many games won as lost, even 0-0, is tied. There's no double loss.
 - Rounds are paired in order from 1, and only the latest can be paired again or amended.
@@ -52,5 +64,6 @@ SPEC.md is a short brief. These are the choices that it left open, for the owner
   refused, and so is changing a score that isn't there, or entering or withdrawing twice in a row.
 - Names are the same if they differ only in case, spacing, how an accent was typed, or invisible
   characters. A name with nothing visible in it is refused. The first spelling is the one printed.
+  Letters that only look alike stay different, and so do the Turkish İ and i.
 - Lines end with LF or CR LF. Any other line break between two words, such as a lone CR, is refused,
   even in a comment.

@@ -18,6 +18,7 @@ This is part of [the report](examples/friday-report.txt) on [that log](examples/
 
 With no file, or `-`, it reads standard input. It exits with 1 if a line can't be replayed, and says
 which. It exits with 2 for bad arguments or an unreadable log, and 3 if it can't write the report.
+If the report's reader goes away, as `head` does, it exits with 141.
 
 ## The log
 Write one event on each line, in the order that the scorekeeper recorded them.
@@ -51,8 +52,9 @@ No share counts for less than a third. A `-` means that there's no score to go b
 A match or a bye is **affected** if scores that were in force at its draw, and were later corrected,
 changed the points that one of its players was paired on. A player was in the **wrong points group**
 if the draw had them on other points than the earlier rounds had really earned them, which can also
-happen if a result was late, or had been retracted at the time. [NOTES.md](NOTES.md) has the finer
-rules and the open questions.
+happen if a result was late, or had been retracted at the time. Under a corrected score, "3 points
+too many" is that score's share alone, and the player's totals are under Wrong points groups.
+[NOTES.md](NOTES.md) has the finer rules and the open questions.
 
 ## What's proved, and what's tested
 These are proved for every log, of the values that the report is printed from. The numbers are those
@@ -94,4 +96,5 @@ The proofs don't say that the program finishes without a crash. That's only test
   places and tiebreaks, and whether the places are provisional.
 
 The tests compare the report with a separate plain model on generated tournaments, and run the built
-program on 2,000 players and 15 rounds, which takes under a second.
+program on 2,000 players and 15 rounds, which takes about a second, or a few if every score was
+corrected. The time grows with the square of the number of players.
