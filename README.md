@@ -53,7 +53,7 @@ A match or a bye is **affected** if scores that were in force at its draw, and w
 changed the points that one of its players was paired on. A player was in the **wrong points group**
 if the draw had them on other points than the earlier rounds had really earned them, which can also
 happen if a result was late, or had been retracted at the time. Under a corrected score, "3 points
-too many" is that score's share alone, and the player's totals are under Wrong points groups.
+too many" is that score's share alone, and a total that was wrong is under Wrong points groups.
 [NOTES.md](NOTES.md) has the finer rules and the open questions.
 
 ## What's proved, and what's tested
