@@ -3,31 +3,10 @@
 ## Open questions
 SPEC.md is a short brief. These are the choices that it left open, for the owner to confirm.
 
-- **What does the shop's log look like?** No sample came with the spec, so the program reads a
-  plain format of its own. The order of the lines is the order in which things became known.
-- **How was the tournament scored?** A win is taken as 3 points and a drawn match as 1, with the
-  usual card tournament tiebreaks. Other house rules could give other places.
-- **What's a "reversed" result, and what's a "withdrawal"?** The log allows both readings of each:
-  a score can be turned the other way round or taken back, and a player can leave.
-- **Which matches count as affected?** The spec only says when one may be. A match is marked if
-  the wrong scores changed the points that one of its own players was paired on. One wrong score
-  can reshuffle a whole draw, but the log doesn't say how opponents were chosen, so other tables
-  aren't marked.
-- **Is a late result a mistake?** It isn't a corrected score, so it never marks a match as
-  affected. It can still put someone in the wrong points group, which is reported separately.
 - **Does a match that was scrapped by a second draw count, if it already had a result?** It
   doesn't, even if the same two players meet again. The report shows it, with its score.
 - **Should a draw with no tables be refused?** It's accepted. So a stray second `pair 3` scraps all
   of round 3 and its results. The round's section shows that, but the final places carry no warning.
-- **Is a match affected if a late result made up for a wrong score?** It's marked, and the player is
-  said to have had too many points, though their total was right. It could be left unmarked, as it
-  is when two wrong scores cancel out.
-- **Is a score wrong if it was retracted and never entered again?** It counts as corrected, so it
-  marks matches as affected, though the log never says who won. They could be left unmarked.
-- **What should changed places and tiebreaks be measured from?** The final standings are compared
-  with those that the same matches would give at their first scores. So a right score that was
-  changed by mistake and then restored shows no change there, even if a round was paired on it. They
-  could be compared with the standings that were announced, if the log said when that was.
 - **How does the shop tell two players with one name apart?** `Sam #2` is read as Sam and a comment.
   So if `Sam #1` has withdrawn, `enter Sam #2` brings him back, with his points. `Sam#2` and `Sam 2`
   are separate players. A comment could be made to need a space after its `#`.
@@ -44,6 +23,11 @@ SPEC.md is a short brief. These are the choices that it left open, for the owner
 
 ## Other rules
 - A match's last score is taken as the true one. If a correction is undone, it was the mistake.
+- A score that's retracted for good counts as corrected.
+- Only the matches of a wrong score's own players are marked, though it may have moved other tables.
+- A late result never marks a match, and never clears a mark by making up for a wrong score.
+- Changed places and tiebreaks are measured from the scores as first entered. So a right score that
+  was changed and then restored shows no change there.
 - A match with no score counts for nothing, in points or in tiebreaks, and the final places are then
   called provisional.
 - If a player's wrong scores cancel out at a draw, they don't affect that player's match.
