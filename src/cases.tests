@@ -1,0 +1,243 @@
+// The owner's own cases. Each is a whole log, with its whole report or its refusal.
+import ./report
+import ./tournament { BadLine, replay }
+
+fn report_on(log: Str) -> Text { report.write(replay(log)) }
+
+test "a scored match stands when its round is paired again" {
+  log = """
+    enter Ann
+    enter Bo
+    enter Cy
+    enter Di
+    enter Eve
+    pair 1
+    match Ann vs Bo
+    match Cy vs Di
+    bye Eve
+    result 1 Ann 2-0 Bo
+    pair 1
+    match Ann vs Bo
+    match Cy vs Eve
+    bye Di
+    result 1 Cy 2-1 Eve
+    """
+  expect report_on(log) == """
+    Round 1
+    =======
+    Paired at line 6, with everyone on 0 points.
+
+    Paired again at line 11, with everyone on 0 points.
+
+    Played:
+      Ann 2-0 Bo  paired at line 6
+      Cy 2-1 Eve
+      Di (bye)
+
+    Scrapped:
+      Cy vs Di   at line 11
+      Eve (bye)  at line 11
+
+    Corrected scores
+    ================
+    None.
+
+    Wrong points groups
+    ===================
+    None.
+
+    Changed places and tiebreaks
+    ============================
+    None.
+
+    Final places
+    ============
+      Place  Player  Points    OMW%     GW%    OGW%
+          1  Ann          3   33.33  100.00   33.33
+          2  Cy           3   33.33   66.67   33.33
+          3  Di           3       -  100.00       -
+          4  Bo           0  100.00   33.33  100.00
+          5  Eve          0  100.00   33.33   66.67
+
+    """
+}
+
+test "a match that stands is judged by the draw that first paired it" {
+  log = """
+    enter Ann
+    enter Bo
+    enter Cy
+    enter Di
+    pair 1
+    match Ann vs Bo
+    match Cy vs Di
+    result 1 Ann 2-0 Bo
+    result 1 Cy 2-0 Di
+    pair 2
+    match Ann vs Cy
+    match Bo vs Di
+    result 2 Ann 2-1 Cy
+    reverse 1 Ann vs Bo
+    pair 2
+    match Di vs Bo
+    match Cy vs Ann
+    result 2 Bo 2-0 Di
+    correct 2 Cy 0-2 Ann
+    """
+  expect report_on(log) == """
+    Round 1
+    =======
+    Paired at line 5, with everyone on 0 points.
+
+    Played:
+      Ann 0-2 Bo  corrected at line 14
+      Cy 2-0 Di
+
+    Round 2
+    =======
+    Paired at line 10, on these standings:
+      Place  Player  Points    OMW%     GW%    OGW%
+          1  Ann          3   33.33  100.00   33.33
+          1  Cy           3   33.33  100.00   33.33
+          3  Bo           0  100.00   33.33  100.00
+          3  Di           0  100.00   33.33  100.00
+
+    Paired again at line 15, on these standings:
+      Place  Player  Points    OMW%     GW%    OGW%
+          1  Bo           3   33.33  100.00   33.33
+          1  Cy           3   33.33  100.00   33.33
+          3  Ann          0  100.00   33.33  100.00
+          3  Di           0  100.00   33.33  100.00
+
+    Played:
+      Ann 2-0 Cy  AFFECTED; paired at line 10; corrected at line 19
+      Di 0-2 Bo
+
+    Scrapped:
+      Bo vs Di  at line 15
+
+    Corrected scores
+    ================
+    Round 1, Ann vs Bo:
+      line 8   Ann 2-0 Bo  in force at 1 draw: line 10
+      line 14  Ann 0-2 Bo
+    It affected:
+      Round 2  Ann vs Cy  Ann had 3 points too many
+
+    Round 2, Ann vs Cy:
+      line 13  Ann 2-1 Cy
+      line 19  Ann 2-0 Cy
+    It affected no match.
+
+    Wrong points groups
+    ===================
+      Round  Match      Paired on  Really on  Why
+          2  Ann vs Cy  3 vs 3     0 vs 3     Ann's round 1 score was wrong
+
+    Changed places and tiebreaks
+    ============================
+    With each score as it was first entered -> as it was corrected:
+       Place  Player  Points            OMW%              GW%            OGW%
+      3 -> 1  Bo      3 -> 6  66.67 -> 41.67  50.00 -> 100.00  56.67 -> 41.67
+      1 -> 2  Ann     6 -> 3  50.00 -> 75.00   80.00 -> 50.00  55.00 -> 75.00
+      2 -> 3  Cy           3  66.67 -> 41.67   60.00 -> 50.00  56.67 -> 41.67
+           4  Di           0  50.00 -> 75.00            33.33  55.00 -> 75.00
+
+    Final places
+    ============
+      Place  Player  Points   OMW%     GW%   OGW%
+          1  Bo           6  41.67  100.00  41.67
+          2  Ann          3  75.00   50.00  75.00
+          3  Cy           3  41.67   50.00  41.67
+          4  Di           0  75.00   33.33  75.00
+
+    """
+}
+
+test "an amendment keeps a scored match, and replays a retracted one" {
+  log = """
+    enter Ann
+    enter Bo
+    enter Cy
+    enter Di
+    pair 1
+    match Ann vs Bo
+    match Cy vs Di
+    result 1 Ann 2-0 Bo
+    result 1 Cy 2-0 Di
+    retract 1 Cy vs Di
+    amend 1
+    match Bo vs Ann
+    match Cy vs Di
+    result 1 Ann 2-0 Bo
+    result 1 Di 2-1 Cy
+    """
+  expect report_on(log) == """
+    Round 1
+    =======
+    Paired at line 5, with everyone on 0 points.
+
+    Amended at line 11, with everyone on 0 points.
+
+    Played:
+      Ann 2-0 Bo  paired at line 5
+      Cy 1-2 Di   paired at line 11
+
+    Scrapped:
+      Cy vs Di  at line 11
+
+    Corrected scores
+    ================
+    None.
+
+    Wrong points groups
+    ===================
+    None.
+
+    Changed places and tiebreaks
+    ============================
+    None.
+
+    Final places
+    ============
+      Place  Player  Points    OMW%     GW%    OGW%
+          1  Ann          3   33.33  100.00   33.33
+          2  Di           3   33.33   66.67   33.33
+          3  Bo           0  100.00   33.33  100.00
+          4  Cy           0  100.00   33.33   66.67
+
+    """
+}
+
+test "the players of a match that stands can't be seated again" {
+  log = """
+    enter Ann
+    enter Bo
+    enter Cy
+    pair 1
+    match Ann vs Bo
+    bye Cy
+    result 1 Ann 2-0 Bo
+    amend 1
+    match Ann vs Bo
+    match Cy vs Ann
+    """
+  expect report_on(log) fails BadLine { line: 10, message: "Ann is seated twice in this draw" }
+}
+
+test "a match that stands refuses a result with another score" {
+  log = """
+    enter Ann
+    enter Bo
+    pair 1
+    match Ann vs Bo
+    result 1 Ann 2-0 Bo
+    pair 1
+    match Ann vs Bo
+    result 1 Bo 2-1 Ann
+    """
+  expect report_on(log) fails BadLine {
+    line: 8,
+    message: "this match has a different score already, so use correct to change it",
+  }
+}
