@@ -115,6 +115,26 @@ spec fn is_seated(was: Tournament, now: Tournament, name: Str, opponent_name: Na
     })
 }
 
+// If the two had a scored match that was surviving at the latest draw's line, it still counts, with
+// all of its history and the draw that it's judged by.
+spec fn keeps_scored_match(was: Tournament, now: Tournament, name: Str, other: Str) -> Bool {
+  player = was.player_named(name) else return false
+  opponent = was.player_named(other) else return false
+  before = was.rounds.last() else return false
+  after = now.rounds.last() else return false
+  every at, pairing in before.pairings {
+    was_surviving = pairing.scrapped_by is none or pairing.scrapped_by == was.draws.size - 1
+    if is_between(pairing, player, opponent)
+        and was_surviving
+        and pairing.final_score() is not none {
+      after.pairings.get(at) is some(kept)
+        and kept.survives()
+        and (kept.player, kept.opponent) == (pairing.player, pairing.opponent)
+        and (kept.draw, kept.entries) == (pairing.draw, pairing.entries)
+    }
+  }
+}
+
 // A score goes to the latest match between the two players in the round that it names. No other
 // match changes.
 spec fn is_scored(was: Tournament, now: Tournament, line: Int, entered: ScoreLine) -> Bool {

@@ -30,6 +30,7 @@ data Match {
   score: (Int, Int, Int)?,
   first_score: (Int, Int, Int)?,
   sheet: Int,
+  shows_draw: Bool,  // An amendment paired it, or it stood through a later draw.
   remarks: List<Text>,
   slips: List<(Int, (Int, Int, Int)?)> = [],  // These are the lines that changed its score.
 }
@@ -39,6 +40,7 @@ data Model {
   is_active: List<Bool> = [],
   round: Int = 0,
   matches: List<Match> = [],
+  tables: List<List<Int>> = [],  // These are all that the latest round's draws have listed.
   sheets: List<List<Match>> = [],
   sheet_lines: List<Int> = [],
   draw_headings: List<Text> = [],
@@ -46,6 +48,8 @@ data Model {
   scrapped: List<(Int, Text)> = [],       // Each has its match's id, and its row in the report.
   left_out: Map<Int, List<Int>> = Map(),  // These are the players who had no seat in each round.
 }
+
+fn is_scored_match(played: Match) -> Bool { played.players.size == 2 and played.score is not none }
 
 fn score_text(score: (Int, Int, Int)) -> Text {
   "{score.0}-{score.1}" + if score.2 > 0 { "-{score.2}" } else { "" }
@@ -127,6 +131,10 @@ table DrawAction | heading: Str {
   amend          | "Amended"
 }
 
+fn table_line(players: [Int]) -> Text {
+  if players is [a, b] { "match P{a} vs P{b}" } else { "bye P{players[0]}" }
+}
+
 fn Model.draw(edit self, edit rng: Rng, action: DrawAction) {
   is_amendment = action is :amend
   round = @round
@@ -147,12 +155,30 @@ fn Model.draw(edit self, edit rng: Rng, action: DrawAction) {
     if is_listed and not is_passed_over { waiting.push(player) }
   }
 
+  // A new sheet often repeats tables of the round's earlier ones, with either player first.
+  var tables = List<List<Int>>()
+  for earlier in @tables {
+    if rng.below(3) > 0 or not earlier.all(player => waiting.has(player)) { continue }
+    waiting.retain(player => not earlier.has(player))
+    tables.push(if rng.below(2) == 0 { earlier } else { earlier.reversed() })
+  }
+
   rng.shuffle(edit waiting)
-  for players in waiting.chunks(2) {
+  for players in waiting.chunks(2) { tables.push(players) }
+  rng.shuffle(edit tables)
+  @tables.extend(tables)
+
+  scored = before.filter(each => each.round == round and is_scored_match(each))
+  for players in tables {
     @matches.retain(each => each.round < round or not players.any(one => each.players.has(one)))
-    @log.push(if players is [a, b] { "match P{a} vs P{b}" } else { "bye P{players[0]}" })
+    @log.push(table_line(players))
+    if scored.first_where(each => each.players.sorted() == players.sorted()) is some(standing) {
+      @matches.push(Match { ..standing, shows_draw: true })
+      continue
+    }
+
     score: (Int, Int, Int)? = if players.size == 1 { (2, 0, 0) } else { none }
-    var remarks: List<Text> = if is_amendment { ["paired at line {line}"] } else { [] }
+    var remarks = List<Text>()
     for player in players {
       if not @is_active[player] { remarks.push("P{player} had withdrawn") }
     }
@@ -164,11 +190,13 @@ fn Model.draw(edit self, edit rng: Rng, action: DrawAction) {
       score,
       first_score: score,
       sheet: @sheets.size - 1,
+      shows_draw: is_amendment,
       remarks,
     })
   }
 
-  for gone in before.filter(each => not @matches.has(each)) {
+  @matches.sort_by(each => each.id)
+  for gone in before.filter(was => not @matches.any(now => now.id == was.id)) {
     @scrapped.push((gone.id, "{title_with_score(gone)} at line {line}"))
   }
 
@@ -225,6 +253,7 @@ fn careless_tournament(seed: u64) -> Model {
 
   for round in 1..=max_rounds {
     model.round = round
+    model.tables.clear()
     model.draw(edit rng, :pair)
     for _ in 0..rng.below(6) {
       match rng.below(8) {
@@ -263,6 +292,7 @@ fn Model.played_row(self, played: Match) -> Text {
   var notes = List<Text>()
   if @is_affected(played) { notes.push("AFFECTED") }
   if played.score is none { notes.push("no result") }
+  if played.shows_draw { notes.push("paired at line {@sheet_lines[played.sheet]}") }
   notes.extend(played.remarks)
   if played.slips is [_, .., (line, _)] {
     notes.push("{if played.score is none { "retracted" } else { "corrected" }} at line {line}")
@@ -409,4 +439,28 @@ test "the report agrees with a plain model" (seed: u64) {
 
   missing = model.matches.count(each => each.score is none)
   expect printed.contains("provisional: there's no result for {missing} match") == (missing > 0)
+}
+
+test "listing a round's tables again changes no points, and no scored match's mark" (seed: u64) {
+  model = careless_tournament(seed)
+  var log = copy model.log, rng = random.new(seed)
+  for _ in 0..=rng.below(3) {
+    var tables = model.matches.filter(each => each.round == max_rounds).map(each => each.players)
+    rng.shuffle(edit tables)
+    log.push("{if rng.below(2) == 0 { "pair" } else { "amend" }} {max_rounds}")
+    for edit players in tables {
+      rng.shuffle(edit players)
+      log.push(table_line(players))
+    }
+  }
+
+  was = report.write(replay(model.log.join("\n")))
+  now = report.write(replay(log.join("\n")))
+  expect rows_under(now, "Final places") == rows_under(was, "Final places")
+  expect marks_of_scored_matches(now) == marks_of_scored_matches(was)
+}
+
+fn marks_of_scored_matches(printed: Str) -> List<(Text, Bool)> {
+  scored = rows_under(printed, "Played:").filter(row => row.contains("-"))
+  scored.map(row => (row.words().list()[..3].join(" "), row.contains("AFFECTED")))
 }

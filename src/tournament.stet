@@ -129,6 +129,11 @@ fn Tournament.apply(edit self, line: Int, event: Event) {
     }
   }
 
+  // Listing a scored match again never costs its players their score.
+  claim if succeeds and event is :seat(name, some(other)) {
+    keeps_scored_match(old self, self, name, other)
+  }
+
   // A line is refused only for a reason, and otherwise does what it says.
   claim succeeds == (old self).allows(event)
   claim if succeeds { is_applied(old self, self, line, event) }
