@@ -3,8 +3,6 @@
 ## Open questions
 SPEC.md is a short brief. These are the choices that it left open, for the owner to confirm.
 
-- **Does a match that was scrapped by a second draw count, if it already had a result?** It
-  doesn't, even if the same two players meet again. The report shows it, with its score.
 - **Should a draw with no tables be refused?** It's accepted. So a stray second `pair 3` scraps all
   of round 3 and its results. The round's section shows that, but the final places carry no warning.
 - **How does the shop tell two players with one name apart?** `Sam #2` is read as Sam and a comment.
@@ -20,6 +18,8 @@ SPEC.md is a short brief. These are the choices that it left open, for the owner
 5. Final places count each surviving match once, at its last score, and nobody is placed below a
    player who has fewer points.
 6. A log that can't be replayed is refused, with the line at fault. No line is silently skipped.
+7. Listing a scored match again in the next draw of its round never changes anyone's points, or
+   whether that match is affected.
 
 ## Other rules
 - A match's last score is taken as the true one. If a correction is undone, it was the mistake.
@@ -31,6 +31,11 @@ SPEC.md is a short brief. These are the choices that it left open, for the owner
 - A match with no score counts for nothing, in points or in tiebreaks, and the final places are then
   called provisional.
 - If a player's wrong scores cancel out at a draw, they don't affect that player's match.
+- A match that stands is shown once, with its first position under Played and the first order of
+  its names. It's judged in everything by the draw that first paired it, and gets the remark
+  `paired at line N` for that draw. It can stand through several draws, and each of them counts as
+  seating its players.
+- A match that an earlier draw scrapped never comes back, even if the same two players meet again.
 - A scrapped match is never marked as affected, or listed under the corrected scores. A slip for one
   is accepted, and only changes the score that's shown beside it.
 - The standings at a draw count only earlier rounds, even if its own round has some results.

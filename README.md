@@ -27,14 +27,19 @@ Write one event on each line, in the order that the scorekeeper recorded them.
 |-|-|
 | `enter Ann Lee` | A player enters, even after the start, or comes back. |
 | `withdraw Ann Lee` | A player leaves, and keeps their results and a place. |
-| `pair 1` | Round 1 is drawn. If it was drawn before, all of its earlier tables are scrapped. |
-| `amend 1` | Part of round 1 is drawn again. Only the tables of players who get a new seat are scrapped. |
+| `pair 1` | Round 1 is drawn. If it was drawn before, its earlier tables are scrapped, except for matches that stand. |
+| `amend 1` | Part of round 1 is drawn again. Only the tables of players who get a new seat are scrapped, except for matches that stand. |
 | `match Ann Lee vs Bo` | A match. Matches and byes come straight after their `pair` or `amend`. |
 | `bye Cy` | A bye. |
 | `result 1 Ann Lee 2-1 Bo` | A score for round 1 is entered, however late. `1-1-1` has a tied game. |
 | `correct 1 Ann Lee 2-0 Bo` | The score is replaced. |
 | `reverse 1 Ann Lee vs Bo` | The score is turned the other way round. |
 | `retract 1 Ann Lee vs Bo` | The score is taken back, and the match has none until its next `result`. |
+
+A surviving match **stands** if it has a score at a `pair` or `amend` line, and that draw seats its
+two players together again. It keeps its score, and is still judged by the draw that first paired
+it. Byes and matches with no score are drawn anew, so to have a match replayed, retract its score
+before the draw.
 
 Either player may be named first, and case doesn't matter. A word that begins with `#` starts a
 comment. A name can't have the word `vs` or a score in it.
@@ -62,7 +67,7 @@ of the rules in [NOTES.md](NOTES.md).
 
 1. Nobody has more than one surviving match or bye in a round, or plays against themselves. A match
    or a bye seats the players that it names. Pairing a round again scraps all of its tables, and an
-   amendment scraps just those of the players whom it seats.
+   amendment scraps just those of the players whom it seats, except for the matches that stand.
 2. No result, correction, entry or withdrawal changes who played whom. A score goes to the named
    players' match in the named round, from the side of whoever is named first, and to no other
    match. If they were paired twice, it goes to the later match, and never past a surviving one.
@@ -80,6 +85,10 @@ of the rules in [NOTES.md](NOTES.md).
    line's number, and nothing else changes the tournament. Otherwise the log is refused, with the
    number of the line at fault. An event is refused exactly when the rules don't allow it, which
    [src/event_rules.stet](src/event_rules.stet) spells out.
+7. A match stands exactly when it was surviving with a score at a draw that lists its two players
+   again. It then survives with the same scores, position, order of names and first draw, and no
+   other table changes. Points and marks are worked out from those, as in 3 and 5. Comparing two
+   whole reports, with and without such a draw, is only tested.
 
 A player is in the wrong points group exactly when their points from earlier rounds were different
 at the draw than at the end. There's always a reason, and the reasons are just the miscounted

@@ -45,7 +45,7 @@ spec fn Tournament.can_seat(self, name: Str) -> Bool {
   draw = @open_draw else return false
   player = @player_named(name) else return false
   every pairing in @rounds[@rounds.size - 1].pairings {
-    if pairing.survives() and pairing.seats(player) { pairing.draw < draw }
+    if pairing.survives() and pairing.seats(player) { pairing.last_draw() < draw }
   }
 }
 
@@ -81,8 +81,8 @@ spec fn changes_only_player(was: Tournament, now: Tournament, name: Str) -> Bool
     and every other, player in was.players { other == id or now.players[other] == player }
 }
 
-// A draw notes the players as they are. Pairing a round again scraps all of that round's tables. An
-// amendment scraps none yet, and a new round starts empty.
+// A draw notes the players as they are. Pairing a round again scraps all of that round's tables,
+// until it lists one that stands. An amendment scraps none yet, and a new round starts empty.
 spec fn is_drawn(was: Tournament, now: Tournament, line: Int, kind: DrawKind, round: Int) -> Bool {
   now.draws.size == was.draws.size + 1
     and now.draws.last() is some(draw)
@@ -108,7 +108,7 @@ spec fn is_seated(was: Tournament, now: Tournament, name: Str, opponent_name: Na
   latest = was.rounds.size - 1
   was.draws.size > 0
     and changes_only_round(was, now, latest)
-    and is_table_added(was.rounds[latest], now.rounds[latest], Pairing {
+    and is_table_listed(was.rounds[latest], now.rounds[latest], Pairing {
       draw: was.draws.size - 1,
       player,
       opponent,

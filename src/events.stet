@@ -18,7 +18,7 @@ fn visible_part(name: Str) -> Text {
 pub type RoundNumber = Int where it >= 1
 
 // A full draw replaces all of its round's tables. An amendment replaces only the tables of the
-// players whom it seats.
+// players whom it seats. Neither replaces a scored match that it lists again.
 pub type DrawKind = full | amendment
 
 // A score in a change is from the side of the player who is named first.

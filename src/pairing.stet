@@ -11,9 +11,10 @@ pub data Entry {
 }
 
 pub data Pairing {
-  draw: DrawId,
+  draw: DrawId,  // This is the draw that first paired it, and that it's judged by.
   player: PlayerId,
-  opponent: PlayerId?,  // A bye has none.
+  opponent: PlayerId?,      // A bye has none.
+  kept_by: DrawId? = none,  // This is the last of the later draws that it stood through.
   scrapped_by: DrawId? = none,
   entries: List<Entry> = [],
 }
@@ -25,6 +26,14 @@ pub type View = at_draw(DrawId) | first_entered | final
 pub data Outcome { opponent: PlayerId?, score: Score }
 
 pub fn Pairing.survives(self) -> Bool { @scrapped_by is none }
+
+// This draw or an earlier one scrapped it.
+pub fn Pairing.was_scrapped_as_of(self, draw: DrawId) -> Bool {
+  @scrapped_by is some(scrapper) and scrapper <= draw
+}
+
+// Returns the latest draw that listed this table.
+pub fn Pairing.last_draw(self) -> DrawId { @kept_by else @draw }
 
 pub fn Pairing.seats(self, player: PlayerId) -> Bool { @player == player or @opponent == player }
 

@@ -77,7 +77,10 @@ fn remarks(tournament: Tournament, pairing: Pairing) -> List<Text> {
   draw = tournament.draws[pairing.draw]
   var notes = List<Text>()
   if pairing.final_score() is none { notes.push("no result") }
-  if draw.kind is :amendment { notes.push("paired at line {draw.line}") }
+  if draw.kind is :amendment or pairing.kept_by is not none {
+    notes.push("paired at line {draw.line}")
+  }
+
   for player in pairing.players() {
     if draw.roster[player].is_withdrawn { notes.push("{draw.roster[player].name} had withdrawn") }
   }

@@ -40,6 +40,15 @@ test "an amendment shows the score that it scrapped, and whom it left out" {
     """)
 }
 
+test "a match stands through several draws, and its remarks go by the first" {
+  redraws = "amend 1\nmatch Bo vs Ann\npair 1\nmatch Bo vs Ann\nbye Cy"
+  expect report_after("result 1 Ann 2-0 Bo\nwithdraw Bo\n{redraws}")
+    .contains("Played:\n  Ann 2-0 Bo  paired at line 4\n  Cy (bye)\n\n")
+  expect report_after(
+    "withdraw Bo\namend 1\nmatch Ann vs Bo\nresult 1 Ann 2-0 Bo\nenter Bo\n{redraws}"
+  ).contains("Played:\n  Ann 2-0 Bo  paired at line 8; Bo had withdrawn\n  Cy (bye)\n\n")
+}
+
 test "a player who was left out and went home isn't hidden by a later draw" {
   lines = "pair 2\nmatch Ann vs Bo\nwithdraw Cy\n{each("", "amend 2", "pair 2\nmatch Bo vs Ann")}"
   expect report_after(lines).contains("Left without a match or a bye:\n  Cy\n\n")

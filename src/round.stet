@@ -6,11 +6,17 @@ pub type Round { pub readonly pairings: List<Pairing> }
   claim every player: PlayerId { @pairings.count(pairing => holds(pairing, player)) <= 1 }
   // Nobody plays against themselves.
   claim every pairing in @pairings { pairing.opponent != pairing.player }
-  // A player's surviving table is the last one that they were given.
+  // A player only gets a new table once their earlier ones are scrapped.
   claim every at, pairing in @pairings {
     every earlier in 0..at {
-      not (@pairings[earlier].survives() and share_player(@pairings[earlier], pairing))
+      if share_player(@pairings[earlier], pairing) {
+        @pairings[earlier].was_scrapped_as_of(pairing.draw)
+      }
     }
+  }
+  // No draw scraps a table that it has paired itself.
+  claim every pairing in @pairings {
+    pairing.draw <= pairing.last_draw() and not pairing.was_scrapped_as_of(pairing.draw)
   }
 
 pub data AlreadySeated { player: PlayerId }
@@ -46,6 +52,13 @@ pub spec fn Round.is_known_by(self, draw: Int) -> Bool {
   }
 }
 
+// Only draws before this one have listed or scrapped the round's tables.
+pub spec fn Round.is_drawn_before(self, draw: Int) -> Bool {
+  every pairing in @pairings {
+    pairing.last_draw() < draw and if pairing.scrapped_by is some(scrapper) { scrapper < draw }
+  }
+}
+
 // The pairing after a draw has scrapped it. One that was scrapped already stays as it was.
 spec fn scrapped(pairing: Pairing, draw: DrawId) -> Pairing {
   if pairing.scrapped_by is none { Pairing { ..pairing, scrapped_by: draw } } else { pairing }
@@ -57,13 +70,36 @@ pub spec fn is_all_scrapped(was: Round, now: Round, draw: DrawId) -> Bool {
     and every at, pairing in was.pairings { now.pairings[at] == scrapped(pairing, draw) }
 }
 
+// A match that stands is the only table to change. Anything else that a draw lists is a new table.
+pub spec fn is_table_listed(was: Round, now: Round, listed: Pairing) -> Bool {
+  if not was.pairings.any(pairing => stands(pairing, listed)) {
+    return is_table_added(was, now, listed)
+  }
+
+  now.pairings.size == was.pairings.size and every at, pairing in was.pairings {
+    now.pairings[at] == if stands(pairing, listed) { kept(pairing, listed.draw) } else { pairing }
+  }
+}
+
+// The draw lists a match again that has a score, and that no earlier draw scrapped.
+spec fn stands(pairing: Pairing, listed: Pairing) -> Bool {
+  listed.opponent is some(opponent)
+    and is_between(pairing, listed.player, opponent)
+    and pairing.final_score() is not none
+    and (pairing.survives() or pairing.scrapped_by == listed.draw)
+}
+
+spec fn kept(pairing: Pairing, draw: DrawId) -> Pairing {
+  Pairing { ..pairing, kept_by: draw, scrapped_by: none }
+}
+
 // The round has one new table. Those that earlier draws gave its players are scrapped, and no
 // other.
-pub spec fn is_table_added(was: Round, now: Round, added: Pairing) -> Bool {
+spec fn is_table_added(was: Round, now: Round, added: Pairing) -> Bool {
   now.pairings.size == was.pairings.size + 1
     and now.pairings[was.pairings.size] == added
     and every at, pairing in was.pairings {
-      is_replaced = share_player(pairing, added) and pairing.draw < added.draw
+      is_replaced = share_player(pairing, added) and pairing.last_draw() < added.draw
       now.pairings[at] == if is_replaced { scrapped(pairing, added.draw) } else { pairing }
     }
 }
@@ -80,9 +116,7 @@ fn Round.is_seated(self, player: PlayerId) -> Bool {
 
 // The player had a table once this draw was made, or was given one by a later draw.
 pub fn Round.had_seat_after(self, draw: DrawId, player: PlayerId) -> Bool {
-  @pairings.any(pairing => {
-    pairing.seats(player) and not (pairing.scrapped_by is some(scrapper) and scrapper <= draw)
-  })
+  @pairings.any(pairing => pairing.seats(player) and not pairing.was_scrapped_as_of(draw))
 }
 
 // Returns the player's surviving match or bye.
@@ -104,25 +138,40 @@ pub spec fn Round.points_of(self, player: PlayerId, view: View) -> Int {
     .sum(pairing => pairing.points_for(player, view))
 }
 
-// Adds a match, or a bye if there's no opponent.
+// Adds a match, or a bye if there's no opponent. But if this same draw has scrapped a scored match
+// between the two, that match stands after all.
 pub fn Round.seat(edit self, draw: DrawId, player: PlayerId, opponent: PlayerId?) {
+  proved require @is_drawn_before(draw + 1)
+
   // Players who are free can always be seated, and that disturbs nobody else.
   claim fails
     == ((old self).is_seated(player)
       or opponent is some(other) and (other == player or (old self).is_seated(other)))
   claim if succeeds {
-    @pairings == old @pairings + [Pairing { draw, player, opponent }]
+    is_table_listed(old self, self, Pairing { draw, player, opponent })
   }
+
+  claim if fails { self == old self }
 
   if @is_seated(player) { fail AlreadySeated { player } }
   if opponent is some(other) and (other == player or @is_seated(other)) {
     fail AlreadySeated { player: other }
   }
 
+  if opponent is some(other) and @find_match(player, other) is some(at) {
+    edit earlier = @pairings[at]
+    if earlier.scrapped_by == draw and earlier.final_score() is not none {
+      earlier.scrapped_by = none
+      earlier.kept_by = draw
+      return
+    }
+  }
+
   @pairings.push(Pairing { draw, player, opponent })
 }
 
 pub fn Round.scrap_all(edit self, draw: DrawId) {
+  proved require @is_drawn_before(draw)
   claim is_all_scrapped(old self, self, draw)
 
   for edit pairing in @pairings {
@@ -130,15 +179,16 @@ pub fn Round.scrap_all(edit self, draw: DrawId) {
   }
 }
 
-// Scraps the match or bye that an earlier draw gave the player, if there is one.
+// Scraps the player's match or bye, if there is one and this draw hasn't listed it.
 pub fn Round.unseat(edit self, draw: DrawId, player: PlayerId) {
   claim @pairings.size == old @pairings.size
   claim every at, was in old @pairings {
-    @pairings[at] == if was.seats(player) and was.draw < draw { scrapped(was, draw) } else { was }
+    @pairings[at]
+      == if was.seats(player) and was.last_draw() < draw { scrapped(was, draw) } else { was }
   }
 
   edit pairing = @pairings.first_where(each => holds(each, player)) else return
-  if pairing.draw < draw { pairing.scrapped_by = draw }
+  if pairing.last_draw() < draw { pairing.scrapped_by = draw }
 }
 
 // Returns the position of the latest match between two players, even if it was scrapped.

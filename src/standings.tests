@@ -47,7 +47,7 @@ test "stronger opponents count for more than games won" {
 }
 
 test "a scrapped match and one that has no score count for nothing" {
-  expect final_places("{first_draw}\nresult 1 A 2-0 B\npair 1\nmatch A vs B\nbye D")
+  expect final_places("{first_draw}\nresult 1 A 2-0 B\npair 1\npair 1\nmatch A vs B\nbye D")
     == ["1 D 3 - 100.00 -", "2 A 0 - - -", "2 B 0 - - -", "2 C 0 - - -"]
 }
 

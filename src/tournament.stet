@@ -4,7 +4,7 @@ part event_rules
 import ./events { DrawKind, Event, Name, RoundNumber, ScoreChange, ScoreLine, name_key }
 import ./pairing { DrawId, Entry, Pairing, PlayerId }
 import ./round {
-  Round, has_same_matches, is_all_scrapped, is_between, is_table_added, keeps_past_scores,
+  Round, has_same_matches, is_all_scrapped, is_between, is_table_listed, keeps_past_scores,
 }
 import ./score { Score }
 
@@ -38,6 +38,8 @@ pub type Tournament {
   }
   // The next draw will see every score that has been entered.
   claim every round in @rounds { round.is_known_by(@draws.size) }
+  // Tables are only listed or scrapped by draws that have been made.
+  claim every round in @rounds { round.is_drawn_before(@draws.size) }
   // Tables only ever go to the latest draw.
   claim if @open_draw is some(draw) { draw == @draws.size - 1 and @rounds.size > 0 }
 

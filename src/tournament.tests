@@ -57,6 +57,23 @@ test "an amendment replaces only the tables of the players whom it seats" {
   expect survivors("amend 1\nmatch Bo vs Di") == [(4, none), (1, 3)]
 }
 
+test "a match that stands seats both of its players, once" {
+  redraw = "result 1 Ann 2-0 Bo\n{each("pair", "amend")} 1"
+  expect refusal("{redraw}\nmatch Bo vs Ann\n{each("match Bo vs Ann", "match Cy vs Bo", "bye Bo")}")
+    == "13: Bo is seated twice in this draw"
+  expect refusal("{redraw}\nbye Bo\nmatch Ann vs Bo") == "13: Bo is seated twice in this draw"
+}
+
+test "a match that an earlier draw scrapped never comes back" {
+  scrapping = each("pair 1", "amend 1\nbye Bo")
+  slip = "result 1 Ann 2-0 Bo"
+  lines = each("{slip}\n{scrapping}", "{scrapping}\n{slip}")
+  pairings =
+    after_first_draw("{lines}\n{each("pair", "amend")} 1\nmatch Ann vs Bo").rounds[0].pairings
+  expect pairings[0].scrapped_by == 1
+  expect pairings.last() == Pairing { draw: 2, player: 0, opponent: 1 }
+}
+
 test "a late slip for a scrapped match doesn't bring it back" {
   lines = "pair 1\nmatch Ann vs Cy\nresult 1 Ann 2-0 Bo"
   expect scores_of_ann(lines) == ["2-0"] and survivors(lines) == [(0, 2)]
