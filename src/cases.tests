@@ -241,3 +241,61 @@ test "a match that stands refuses a result with another score" {
     message: "this match has a different score already, so use correct to change it",
   }
 }
+
+test "a score that a stray draw scrapped is listed under the final places" {
+  log = """
+    enter Ann
+    enter Bo
+    enter Cy
+    pair 1
+    match Ann vs Bo
+    bye Cy
+    result 1 Ann 2-0 Bo
+    pair 1
+    pair 1
+    match Ann vs Bo
+    bye Cy
+    """
+  expect report_on(log) == """
+    Round 1
+    =======
+    Paired at line 4, with everyone on 0 points.
+
+    Paired again at line 8, with everyone on 0 points.
+
+    Paired again at line 9, with everyone on 0 points.
+
+    Played:
+      Ann vs Bo  no result
+      Cy (bye)
+
+    Scrapped:
+      Ann 2-0 Bo  at line 8
+      Cy (bye)    at line 8
+
+    Corrected scores
+    ================
+    None.
+
+    Wrong points groups
+    ===================
+    None.
+
+    Changed places and tiebreaks
+    ============================
+    None.
+
+    Final places
+    ============
+      Place  Player  Points  OMW%     GW%  OGW%
+          1  Cy           3     -  100.00     -
+          2  Ann          0     -       -     -
+          2  Bo           0     -       -     -
+
+    These are provisional: there's no result for 1 match.
+
+    These scores don't count, because their matches were scrapped:
+      Round 1  Ann 2-0 Bo  at line 8
+
+    """
+}
