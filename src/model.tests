@@ -1,6 +1,6 @@
 // Runs careless tournaments on a plain model, and compares the printed report with what the model
-// saw. The model shares no code with the program. It overwrites scores, deletes scrapped matches
-// and copies the whole scoresheet at each draw, where the program works back from a history.
+// saw. The model shares no code with the program. It overwrites scores, moves scrapped matches
+// aside and copies the whole scoresheet at each draw, where the program works back from a history.
 import random { Rng }
 import ./report
 import ./tournament { replay }
@@ -45,7 +45,7 @@ data Model {
   sheet_lines: List<Int> = [],
   draw_headings: List<Text> = [],
   standings_at_draws: List<Text> = [],
-  scrapped: List<(Int, Text)> = [],       // Each has its match's id, and its row in the report.
+  scrapped: List<(Match, Int)> = [],      // Each has the line of the draw that scrapped it.
   left_out: Map<Int, List<Int>> = Map(),  // These are the players who had no seat in each round.
 }
 
@@ -149,8 +149,9 @@ fn Model.draw(edit self, edit rng: Rng, action: DrawAction) {
   @draw_headings.push("{action.heading} at line {line}")
 
   var waiting = List<Int>()
+  is_stray = rng.below(8) == 0
   for player, is_active in @is_active {
-    is_passed_over = rng.below(if is_amendment { 2 } else { 10 }) == 0
+    is_passed_over = is_stray or rng.below(if is_amendment { 2 } else { 10 }) == 0
     is_listed = is_active or rng.below(4) == 0
     if is_listed and not is_passed_over { waiting.push(player) }
   }
@@ -197,8 +198,10 @@ fn Model.draw(edit self, edit rng: Rng, action: DrawAction) {
 
   @matches.sort_by(each => each.id)
   for gone in before.filter(was => not @matches.any(now => now.id == was.id)) {
-    @scrapped.push((gone.id, "{title_with_score(gone)} at line {line}"))
+    @scrapped.push((gone, line))
   }
+
+  @scrapped.sort_by(((gone, _)) => gone.id)
 
   // Once a player has been left out, only a seat takes them off the list.
   seated = @matches.filter(each => each.round == round).flat_map(each => each.players)
@@ -210,8 +213,7 @@ fn Model.draw(edit self, edit rng: Rng, action: DrawAction) {
   left_out.retain(player => not seated.has(player))
 }
 
-fn Model.change_score(edit self, edit rng: Rng, at: Int) {
-  edit played = @matches[at]
+fn change_score(edit played: Match, edit log: List<Text>, edit rng: Rng, latest_round: Int) {
   [a, b] = played.players else return
   (won, lost, tied) = games[rng.below(games.size)]
   slip = if rng.below(2) == 0 {
@@ -223,25 +225,41 @@ fn Model.change_score(edit self, edit rng: Rng, at: Int) {
   before = played.score
   match (before, rng.below(4)) {
     (some(_), 0) => {
-      @log.push("retract {played.round} P{b} vs P{a}")
+      log.push("retract {played.round} P{b} vs P{a}")
       played.score = none
     }
     (some(was), 1) => {
-      @log.push("reverse {played.round} P{a} vs P{b}")
+      log.push("reverse {played.round} P{a} vs P{b}")
       played.score = (was.1, was.0, was.2)
     }
     (was, _) => {
-      @log.push("{if was is none { "result" } else { "correct" }} {slip}")
+      log.push("{if was is none { "result" } else { "correct" }} {slip}")
       played.score = (won, lost, tied)
     }
   }
 
   if played.first_score is none {
     played.first_score = played.score
-    if played.round < @round { played.remarks.push("entered late at line {@log.size}") }
+    if played.round < latest_round { played.remarks.push("entered late at line {log.size}") }
   }
 
-  if played.score != before { played.slips.push((@log.size, played.score)) }
+  if played.score != before { played.slips.push((log.size, played.score)) }
+}
+
+// A slip only reaches a scrapped match if its players weren't paired again in that round.
+fn Model.change_scrapped_score(edit self, edit rng: Rng) {
+  if @scrapped.is_empty() { return }
+  at = rng.below(@scrapped.size)
+  gone = @scrapped[at].0
+  is_replaced = (@matches + @scrapped.map(each => each.0)).any(other => {
+    other.round == gone.round
+      and other.id > gone.id
+      and other.players.sorted() == gone.players.sorted()
+  })
+
+  if not is_replaced {
+    change_score(edit @scrapped[at].0, edit @log, edit rng, @round)
+  }
 }
 
 fn careless_tournament(seed: u64) -> Model {
@@ -256,13 +274,16 @@ fn careless_tournament(seed: u64) -> Model {
     model.tables.clear()
     model.draw(edit rng, :pair)
     for _ in 0..rng.below(6) {
-      match rng.below(8) {
+      match rng.below(9) {
         0 => model.enter_or_withdraw(edit rng)
         1 => model.draw(edit rng, :pair_again)
         2 => model.draw(edit rng, :amend)
+        3 => model.change_scrapped_score(edit rng)
         else => for at in 0..model.matches.size {
           odds = if model.matches[at].score is none { 2 } else { 6 }
-          if rng.below(odds) == 0 { model.change_score(edit rng, at) }
+          if rng.below(odds) == 0 {
+            change_score(edit model.matches[at], edit model.log, edit rng, round)
+          }
         }
       }
     }
@@ -419,13 +440,21 @@ test "the report agrees with a plain model" (seed: u64) {
 
   expect rows_under(printed, "on these standings") == model.standings_at_draws
   expect rows_under(printed, "Played:") == model.matches.map(played => model.played_row(played))
-  expect rows_under(printed, "Scrapped:") == model.scrapped.sorted().map(each => each.1)
+  expect rows_under(printed, "Scrapped:")
+    == model.scrapped.map(((gone, line)) => "{title_with_score(gone)} at line {line}")
   expect rows_under(printed, "Left without")
     == model.left_out.values().flat_map(players => players.sorted().map(player => "P{player}"))
   expect rows_under(printed, "It affected:") == model.matches.flat_map(each => model.effects(each))
   expect rows_under(printed, "Wrong points groups") == model.wrong_groups()
   expect rows_under(printed, "as it was first entered") == model.changed_standings()
   expect rows_under(printed, "Final places") == model.standings(model.matches)
+
+  // Every score that the final places leave out is listed beneath them.
+  lost = model.scrapped.filter(((gone, _)) => is_scored_match(gone))
+  beneath = printed.cut_text("Final places").1 else panic("every report has final places")
+  expect beneath.contains("don't count") == not lost.is_empty()
+  expect rows_under(beneath, "These scores don't count")
+    == lost.map(((gone, line)) => "Round {gone.round} {title_with_score(gone)} at line {line}")
 
   corrected = model.matches.filter(each => each.slips.size > 1)
   expect printed.lines().count(line => line.starts_with("It affected")) == corrected.size
