@@ -3,8 +3,6 @@
 ## Open questions
 SPEC.md is a short brief. These are the choices that it left open, for the owner to confirm.
 
-- **Should a draw with no tables be refused?** It's accepted. So a stray second `pair 3` scraps all
-  of round 3 and its results. The round's section shows that, but the final places carry no warning.
 - **How does the shop tell two players with one name apart?** `Sam #2` is read as Sam and a comment.
   So if `Sam #1` has withdrawn, `enter Sam #2` brings him back, with his points. `Sam#2` and `Sam 2`
   are separate players. A comment could be made to need a space after its `#`.
@@ -20,6 +18,7 @@ SPEC.md is a short brief. These are the choices that it left open, for the owner
 6. A log that can't be replayed is refused, with the line at fault. No line is silently skipped.
 7. Listing a scored match again in the next draw of its round never changes anyone's points, or
    whether that match is affected.
+8. Every match's last score either counts in the final places or is listed beneath them.
 
 ## Other rules
 - A match's last score is taken as the true one. If a correction is undone, it was the mistake.
@@ -37,7 +36,10 @@ SPEC.md is a short brief. These are the choices that it left open, for the owner
   seating its players.
 - A match that an earlier draw scrapped never comes back, even if the same two players meet again.
 - A scrapped match is never marked as affected, or listed under the corrected scores. A slip for one
-  is accepted, and only changes the score that's shown beside it.
+  is accepted, and only changes the score that's shown for it.
+- A draw with no tables is accepted, since a round can be called off.
+- The scrapped scores under Final places come last, after any provisional line. They go by round,
+  and then in the order of that round's Scrapped list. With none, there's no block.
 - The standings at a draw count only earlier rounds, even if its own round has some results.
 - Being paired up or down on the right points isn't a wrong points group.
 - A result is called late if a later round was paired before it was first entered. At a draw

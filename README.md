@@ -59,6 +59,10 @@ changed the points that one of its players was paired on. A player was in the **
 if the draw had them on other points than the earlier rounds had really earned them, which can also
 happen if a result was late, or had been retracted at the time. Under a corrected score, "3 points
 too many" is that score's share alone, and a total that was wrong is under Wrong points groups.
+
+Final places ends with a list of the scores that don't count because their matches were scrapped, if
+there are any, each with the line of the draw that scrapped it.
+
 [NOTES.md](NOTES.md) has the finer rules and the open questions.
 
 ## What's proved, and what's tested
@@ -89,6 +93,8 @@ of the rules in [NOTES.md](NOTES.md).
    again. It then survives with the same scores, position, order of names and first draw, and no
    other table changes. Points and marks are worked out from those, as in 3 and 5. Comparing two
    whole reports, with and without such a draw, is only tested.
+8. Every match that ends with a score either survives, and so counts as in 5, or is in the list of
+   scrapped scores. That list has nothing else.
 
 A player is in the wrong points group exactly when their points from earlier rounds were different
 at the draw than at the end. There's always a reason, and the reasons are just the miscounted
@@ -99,7 +105,7 @@ The proofs don't say that the program finishes without a crash. That's only test
 - Which event a line's text stands for, or that it's blank or a comment, and which spellings are the
   same name.
 - The values of OMW%, GW% and OGW%. The proofs rank by them, whatever they are.
-- That a score's affected matches are listed once each, and in order.
+- That a score's affected matches, and the scrapped scores, are listed once each and in order.
 - The printed report: that it shows the proved values under the right names and headings, and all
   that it works out itself, which is the remarks, a score's history, who was left out, the changed
   places and tiebreaks, and whether the places are provisional.

@@ -4,7 +4,7 @@ import ./impact { is_affected }
 import ./layout { columns, describe, section, standings_table }
 import ./pairing { DrawId, Pairing }
 import ./round { Round }
-import ./scorecard { Played, Scorecard, are_cards_of, scorecards }
+import ./scorecard { Played, Scorecard, all_uncounted, are_cards_of, scorecards }
 import ./standings { final_standings, rank_at_draw }
 import ./tournament { Tournament }
 
@@ -97,14 +97,12 @@ fn remarks(tournament: Tournament, pairing: Pairing) -> List<Text> {
 }
 
 fn scrapped_rows(tournament: Tournament, round: Round) -> List<List<Text>> {
-  var rows = List<List<Text>>()
-  for pairing in round.pairings {
-    draw = pairing.scrapped_by else continue
-    description = describe(tournament.players, pairing, pairing.final_score())
-    rows.push([description, "at line {tournament.draws[draw].line}"])
-  }
+  round.pairings.filter_map(pairing => scrapped_row(tournament, pairing, try pairing.scrapped_by))
+}
 
-  rows
+fn scrapped_row(tournament: Tournament, pairing: Pairing, scrapped_by: DrawId) -> List<Text> {
+  description = describe(tournament.players, pairing, pairing.final_score())
+  [description, "at line {tournament.draws[scrapped_by].line}"]
 }
 
 // Lists the players who were active at any of the round's draws, and have had no seat since.
@@ -135,5 +133,19 @@ fn final_places(tournament: Tournament, cards: [Scorecard]) -> Text {
     )
   }
 
+  uncounted = uncounted_rows(tournament)
+  if not uncounted.is_empty() {
+    blocks.push(
+      "These scores don't count, because their matches were scrapped:\n{columns(uncounted)}"
+    )
+  }
+
   section("Final places", blocks)
+}
+
+fn uncounted_rows(tournament: Tournament) -> List<List<Text>> {
+  all_uncounted(tournament).map(each => {
+    round: List<Text> = ["Round {each.round}"]
+    round + scrapped_row(tournament, each.pairing, each.scrapped_by)
+  })
 }

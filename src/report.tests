@@ -19,6 +19,29 @@ test "a missing result makes the places provisional" {
   expect not report_after(each("result 1 Ann 2-0 Bo", "pair 1")).contains("provisional")
 }
 
+test "scrapped scores end the report, in columns that are lined up on the left" {
+  lines = """
+    amend 1
+    match Cy vs Bo
+    result 1 Cy 1-1-1 Bo
+    pair 1
+    result 1 Bo 2-0 Ann
+    {List.filled_by(9, at => "pair {at + 2}").join("\n")}
+    match Ann vs Cy
+    result 10 Ann 2-1 Cy
+    pair 10
+    """
+  expect report_after(lines).ends_with("""
+          1  Cy           0     -    -     -
+
+    These scores don't count, because their matches were scrapped:
+      Round 1   Ann 0-2 Bo   at line 7
+      Round 1   Cy 1-1-1 Bo  at line 10
+      Round 10  Ann 2-1 Cy   at line 23
+
+    """)
+}
+
 test "an amendment shows the score that it scrapped, and whom it left out" {
   expect report_after("result 1 Ann 2-0 Bo\namend 1\nbye Ann").starts_with("""
     Round 1

@@ -1,7 +1,7 @@
 // What one player really played, round by round.
 part proofs/scorecard
 
-import ./pairing { Outcome, Pairing, PlayerId, View }
+import ./pairing { DrawId, Outcome, Pairing, PlayerId, View }
 import ./round { Round }
 import ./tournament { Tournament }
 
@@ -32,6 +32,42 @@ pub fn all_played(tournament: Tournament) -> List<Played> {
   }
 
   played
+}
+
+// A match whose score doesn't count, and the draw that scrapped it.
+pub data Uncounted { round: Int, pairing: Pairing, scrapped_by: DrawId }
+
+// Returns every scrapped match that has a score, in the order that they were drawn.
+pub fn all_uncounted(tournament: Tournament) -> List<Uncounted> {
+  // Every match's last score is either on a surviving table or in this list.
+  claim every at, round in tournament.rounds {
+    every pairing in round.pairings {
+      if pairing.entries.last()?.score is not none and pairing.opponent is not none {
+        pairing.survives() or result.any(each => each.round == at + 1 and each.pairing == pairing)
+      }
+    }
+  }
+
+  // The list has no score that counts, no bye, and no match without a score.
+  claim every each in result {
+    each.pairing.scrapped_by == each.scrapped_by
+      and each.pairing.opponent is not none
+      and each.pairing.entries.last()?.score is not none
+      and tournament.rounds.get(each.round - 1) is some(round)
+      and round.pairings.has(each.pairing)
+  }
+
+  var uncounted = List<Uncounted>()
+  for at, round in tournament.rounds {
+    for pairing in round.pairings {
+      scrapped_by = pairing.scrapped_by else continue
+      if pairing.opponent is not none and pairing.final_score() is not none {
+        uncounted.push(Uncounted { round: at + 1, pairing, scrapped_by })
+      }
+    }
+  }
+
+  uncounted
 }
 
 // The player's surviving matches and byes in these rounds.
