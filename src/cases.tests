@@ -299,3 +299,58 @@ test "a score that a stray draw scrapped is listed under the final places" {
 
     """
 }
+
+test "two Sams with different numbers are two players" {
+  log = """
+    #Two Sams came
+    enter Sam #1
+    enter Bo # the regular
+    pair 1
+    match Bo vs Sam #1
+    result 1 Bo 0-2 Sam #1
+    withdraw Sam #1
+    enter Sam #2
+    pair 2
+    match Bo vs Sam #2
+    result 2 Bo 1-2 Sam #2 # slip #7
+    """
+  expect report_on(log) == """
+    Round 1
+    =======
+    Paired at line 4, with everyone on 0 points.
+
+    Played:
+      Bo 0-2 Sam #1
+
+    Round 2
+    =======
+    Paired at line 9, on these standings:
+      Place  Player  Points    OMW%     GW%    OGW%
+          1  Sam #1       3   33.33  100.00   33.33  withdrawn
+          2  Bo           0  100.00   33.33  100.00
+          3  Sam #2       0       -       -       -
+
+    Played:
+      Bo 1-2 Sam #2
+
+    Corrected scores
+    ================
+    None.
+
+    Wrong points groups
+    ===================
+    None.
+
+    Changed places and tiebreaks
+    ============================
+    None.
+
+    Final places
+    ============
+      Place  Player  Points    OMW%     GW%   OGW%
+          1  Sam #1       3   33.33  100.00  33.33  withdrawn
+          2  Sam #2       3   33.33   66.67  33.33
+          3  Bo           0  100.00   33.33  83.33
+
+    """
+}
