@@ -27,6 +27,48 @@ test "a name needs no quotes" {
   expect parse("result 1 {name} 2-0 Bo") is some(:score(line)) and line.player == name
 }
 
+// Returns a name of one or two words, most of which have a # somewhere.
+fn each_name() -> Text {
+  words: List<Text> = ["Sam", "#1", "#2", "#late", "##", "Sam#", "#Sam#1"]
+  first = each(words)
+  if each(false, true) { "{first} {each(words)}" } else { first }
+}
+
+test "every word of a name is kept, in every event, up to a # that stands alone" {
+  name = each_name()
+  comment = each("", " #", " # slip #7", "\t#\tvs 2-0 # Bo")
+  win = Score { won: 2, lost: 0 }
+  line = ScoreLine { round: 1, player: name, opponent: name, change: :retract }
+  events: List<(Text, Event)> = [
+    ("enter {name}", :enter(name)),
+    ("withdraw {name}", :withdraw(name)),
+    ("bye {name}", :seat(name, none)),
+    ("match {name} vs {name}", :seat(name, name)),
+    ("result 1 {name} 2-0 {name}", :score(ScoreLine { ..line, change: :result(win) })),
+    ("correct 1 {name} 2-0 {name}", :score(ScoreLine { ..line, change: :correct(win) })),
+    ("reverse 1 {name} vs {name}", :score(ScoreLine { ..line, change: :reverse })),
+    ("retract 1 {name} vs {name}", :score(line)),
+  ]
+  for (text, event) in events {
+    expect parse("{text}{comment}") == event
+    expect parse("#{text}{comment}") is none and parse(" # {text}{comment}") is none
+  }
+}
+
+test "names that differ in any word are different players'" {
+  (a, b) = (each_name(), each_name())
+  expect (entered_key(a) == entered_key(b)) == (a == b)
+}
+
+fn entered_key(name: Str) -> Text {
+  some(:enter(entered)) = parse("enter {name}") else panic("that line enters a player")
+  name_key(entered)
+}
+
+test "a word that begins with # isn't skipped after a round's number" {
+  expect parse("{each("pair", "amend")} 2 #late") fails :bad_round
+}
+
 test "says what's wrong with a line" {
   expect parse([0xff]) fails :not_utf8
   expect parse("enter \u{1b}[31mAnn") fails :control_character
