@@ -1,11 +1,7 @@
 # Notes
 
 ## Open questions
-SPEC.md is a short brief. These are the choices that it left open, for the owner to confirm.
-
-- **How does the shop tell two players with one name apart?** `Sam #2` is read as Sam and a comment.
-  So if `Sam #1` has withdrawn, `enter Sam #2` brings him back, with his points. `Sam#2` and `Sam 2`
-  are separate players. A comment could be made to need a space after its `#`.
+None.
 
 ## Rules that must always hold
 1. Nobody has more than one surviving match or bye in a round.

@@ -41,8 +41,9 @@ two players together again. It keeps its score, and is still judged by the draw 
 it. Byes and matches with no score are drawn anew, so to have a match replayed, retract its score
 before the draw.
 
-Either player may be named first, and case doesn't matter. A word that begins with `#` starts a
-comment. A name can't have the word `vs` or a score in it.
+Either player may be named first, and case doesn't matter. A line whose first word begins with `#`
+is a comment. Anywhere else, only a `#` that's a word by itself starts one, so `Sam #1` and `Sam #2`
+are two players. A name can't have the word `vs` or a score in it.
 
 ## Reading the report
 A win is worth 3 points and a tied match 1. A bye is a 2-0 win with no opponent. Players on the same
@@ -63,7 +64,7 @@ too many" is that score's share alone, and a total that was wrong is under Wrong
 Final places ends with a list of the scores that don't count because their matches were scrapped, if
 there are any, each with the line of the draw that scrapped it.
 
-[NOTES.md](NOTES.md) has the finer rules and the open questions.
+[NOTES.md](NOTES.md) has the finer rules.
 
 ## What's proved, and what's tested
 These are proved for every log, of the values that the report is printed from. The numbers are those

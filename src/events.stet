@@ -53,8 +53,9 @@ pub fn parse(line: [u8]) -> Event? {
   if unicode.trim(text).chars.any(is_line_break) { fail SyntaxError.inner_line_break }
   all_words = unicode.words(text)
 
-  // Only a # that begins a word starts a comment, since a handle such as Ann#42 has one inside.
-  words = all_words[..all_words.find_where(word => word.starts_with("#")) else all_words.size]
+  // Past the first word, only a # by itself starts a comment, since a name such as Sam #2 has one.
+  if all_words is [first, ..] and first.starts_with("#") { return none }
+  words = all_words[..all_words.find_where(word => word == "#") else all_words.size]
   if words.any(word => word.chars.any(char => char.is_unsafe_to_print())) {
     fail SyntaxError.control_character
   }
