@@ -91,9 +91,9 @@ of the rules in [NOTES.md](NOTES.md).
    number of the line at fault. An event is refused exactly when the rules don't allow it, which
    [src/event_rules.stet](src/event_rules.stet) spells out.
 7. A match stands exactly when it was surviving with a score at a draw that lists its two players
-   again. It then survives with the same scores, position, order of names and first draw, and no
-   other table changes. Points and marks are worked out from those, as in 3 and 5. Comparing two
-   whole reports, with and without such a draw, is only tested.
+   again. Listing it changes no other table, and it survives the rest of that draw with the same
+   scores, position, order of names and first draw. Points and marks are worked out from those, as
+   in 3 and 5. That two whole reports agree on them, with and without such a draw, is only tested.
 8. Every match that ends with a score either survives, and so counts as in 5, or is in the list of
    scrapped scores. That list has nothing else.
 

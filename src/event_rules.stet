@@ -135,6 +135,18 @@ spec fn keeps_scored_match(was: Tournament, now: Tournament, name: Str, other: S
   }
 }
 
+// The tables that the latest draw has paired or kept are unchanged.
+spec fn keeps_listed_tables(was: Tournament, now: Tournament) -> Bool {
+  draw = was.draws.size - 1
+  before = was.rounds.last() else return false
+  after = now.rounds.last() else return false
+  every at, pairing in before.pairings {
+    if pairing.survives() and (pairing.draw == draw or pairing.kept_by == draw) {
+      after.pairings.get(at) == pairing
+    }
+  }
+}
+
 // A score goes to the latest match between the two players in the round that it names. No other
 // match changes.
 spec fn is_scored(was: Tournament, now: Tournament, line: Int, entered: ScoreLine) -> Bool {

@@ -136,6 +136,9 @@ fn Tournament.apply(edit self, line: Int, event: Event) {
     keeps_scored_match(old self, self, name, other)
   }
 
+  // Nor can the rest of that draw take it away, or any other table that the draw has listed.
+  claim if succeeds and event is :seat(_, _) { keeps_listed_tables(old self, self) }
+
   // A line is refused only for a reason, and otherwise does what it says.
   claim succeeds == (old self).allows(event)
   claim if succeeds { is_applied(old self, self, line, event) }
