@@ -15,6 +15,11 @@ None.
 7. Listing a scored match again in the next draw of its round never changes anyone's points, or
    whether that match is affected.
 8. Every match's last score either counts in the final places or is listed beneath them.
+9. The amounts due and what's left over add up to the prize list exactly, and players who share a
+   place are due the same.
+10. Nothing that's logged after the award changes the standings that it went by, or what it gave
+    anyone.
+11. Prizes and payments never change anyone's points or place.
 
 ## Other rules
 - A match's last score is taken as the true one. If a correction is undone, it was the mistake.
@@ -34,7 +39,7 @@ None.
 - A scrapped match is never marked as affected, or listed under the corrected scores. A slip for one
   is accepted, and only changes the score that's shown for it.
 - A draw with no tables is accepted, since a round can be called off.
-- The scrapped scores under Final places come last, after any provisional line. They go by round,
+- The scrapped scores end the Final places section, after any provisional line. They go by round,
   and then in the order of that round's Scrapped list. With none, there's no block.
 - The standings at a draw count only earlier rounds, even if its own round has some results.
 - Being paired up or down on the right points isn't a wrong points group.
@@ -49,6 +54,18 @@ None.
   a forfeit that isn't in the log.
 - Repeating the score that's in force changes nothing. A second `result` with another score is
   refused, and so is changing a score that isn't there, or entering or withdrawing twice in a row.
+- An award isn't a draw, so it marks no match and makes no result late.
+- A prize list that comes after the award changes what's due, and not what was awarded. With no
+  award, nobody holds anything, so all that's due is owed.
+- A withdrawn player wins like anyone else. One who enters after the award was awarded nothing, but
+  can be paid, and can be due a share.
+- The limit of 1000000 is on each amount in the log, and not on a total or on what a player holds.
+  An amount may have leading zeros, and a payment may be of 0.
+- Accounts leaves out a player whose Awarded, Holds and Due are all 0, even if they were paid
+  something that was then reclaimed.
+- Under Counted differently since, a table that's drawn anew is another table, even with the same
+  players and score, and a match that stands is the same one. A restored score has no row. Rows go
+  by round, and then in the order that they were first paired.
 - Names are the same if they differ only in case, spacing, how an accent was typed, or invisible
   characters. A name with nothing visible in it is refused. The first spelling is the one printed.
   Letters that only look alike stay different, and so do the Turkish İ and i.
