@@ -354,3 +354,80 @@ test "two Sams with different numbers are two players" {
 
     """
 }
+
+test "shared places pool the last list's prizes, and the odd cents are left over" {
+  log = """
+    prizes 100
+    enter Ann
+    enter Bo
+    enter Cy
+    enter Di
+    enter Eve
+    enter Flo
+    pair 1
+    match Ann vs Bo
+    match Cy vs Di
+    match Eve vs Flo
+    result 1 Ann 2-0 Bo
+    result 1 Cy 2-0 Di
+    result 1 Flo 2-0 Eve
+    withdraw Cy
+    prizes 50 30 20 2.5 0 0.01 7
+    """
+  expect report_on(log) == """
+    Round 1
+    =======
+    Paired at line 8, with everyone on 0 points.
+
+    Played:
+      Ann 2-0 Bo
+      Cy 2-0 Di
+      Eve 0-2 Flo
+
+    Corrected scores
+    ================
+    None.
+
+    Wrong points groups
+    ===================
+    None.
+
+    Changed places and tiebreaks
+    ============================
+    None.
+
+    Final places
+    ============
+      Place  Player  Points    OMW%     GW%    OGW%
+          1  Ann          3   33.33  100.00   33.33
+          1  Cy           3   33.33  100.00   33.33  withdrawn
+          1  Flo          3   33.33  100.00   33.33
+          4  Bo           0  100.00   33.33  100.00
+          4  Di           0  100.00   33.33  100.00
+          4  Eve          0  100.00   33.33  100.00
+
+    Prizes
+    ======
+    Accounts:
+      Place  Player  Awarded  Holds    Due
+          1  Ann        0.00   0.00  33.33  is owed 33.33
+          1  Cy         0.00   0.00  33.33  is owed 33.33
+          1  Flo        0.00   0.00  33.33  is owed 33.33
+          4  Bo         0.00   0.00   0.83  is owed 0.83
+          4  Di         0.00   0.00   0.83  is owed 0.83
+          4  Eve        0.00   0.00   0.83  is owed 0.83
+
+    Of 109.51 in prizes, 7.03 is left over.
+    The shop owes 102.48, and is owed 0.00.
+
+    """
+}
+
+test "an amount with three decimals is refused" {
+  log = """
+    enter Ann
+    prizes 1000000 0
+    prizes 10 2.505
+    """
+  expect replay(log) fails BadLine { line: 3, .. }
+}

@@ -33,6 +33,7 @@ spec fn Tournament.allows(self, event: Event) -> Bool {
     :seat(name, some(other)) =>
       @can_seat(name) and @can_seat(other) and @player_named(name) != @player_named(other)
     :score(entered) => @can_score(entered)
+    :prizes(_) => true
   }
 }
 
@@ -70,6 +71,7 @@ spec fn is_applied(was: Tournament, now: Tournament, line: Int, event: Event) ->
     :draw(kind, round) => is_drawn(was, now, line, kind, round)
     :seat(player, opponent) => is_seated(was, now, player, opponent)
     :score(entered) => is_scored(was, now, line, entered)
+    :prizes(amounts) => now.prizes == amounts
   }
 }
 

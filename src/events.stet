@@ -1,5 +1,6 @@
 // The grammar of the scorekeeping log. Each line is one event.
 import unicode
+import ./money { Amount, parse_amount }
 import ./score { Score }
 
 // A player's name as it was typed, with one space between its words.
@@ -32,17 +33,19 @@ pub type Event =
   | draw(kind: DrawKind, round: RoundNumber)
   | seat(player: Name, opponent: Name?)  // A bye has no opponent.
   | score(ScoreLine)
+  | prizes(List<Amount>)
 
 pub table SyntaxError | message: Str {
   not_utf8            | "the line isn't UTF-8"
   inner_line_break    | "expected each line to end with LF or CR LF, but found another line break"
   control_character   | "the line has a control character"
-  unknown_event       | "expected enter, withdraw, pair, amend, match, bye, result, correct, reverse or retract"
+  unknown_event       | "expected enter, withdraw, pair, amend, match, bye, result, correct, reverse, retract or prizes"
   missing_name        | "expected a player's name"
   bad_name            | "a name can't have the word vs or a score in it"
   bad_round           | "expected a round's number, counting from 1"
   bad_match           | "expected two players, as in: Ann vs Bo"
   bad_score           | "expected two players with a score between them, as in: Ann 2-1 Bo"
+  bad_amount          | "expected an amount from 0 to 1000000 with at most two decimals, as in: 12.50"
 }
 
 // Returns none for a line that's blank or has only a comment.
@@ -76,6 +79,7 @@ pub fn parse(line: [u8]) -> Event? {
     "correct" => :score(parse_with_score(rest, score => :correct(score)))
     "reverse" => :score(parse_without_score(rest, :reverse))
     "retract" => :score(parse_without_score(rest, :retract))
+    "prizes" => :prizes(parse_prizes(rest))
     else => fail SyntaxError.unknown_event
   }
 }
@@ -98,6 +102,11 @@ fn parse_without_score(words: [Str], change: ScoreChange) -> ScoreLine {
   round = parse_round(words.first_items(1))
   (player, opponent) = parse_match(words[1..])
   ScoreLine { round, player, opponent, change }
+}
+
+fn parse_prizes(words: [Str]) -> List<Amount> {
+  if words.is_empty() { fail SyntaxError.bad_amount }
+  words.map(word => parse_amount(word) else fail SyntaxError.bad_amount)
 }
 
 fn parse_match(words: [Str]) -> (Name, Name) {

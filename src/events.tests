@@ -14,6 +14,7 @@ test "reads each kind of event" {
     == ann_and_bo(2, :correct(Score { won: 0, lost: 1, tied: 2 }))
   expect parse("reverse 3 Ann Lee vs Bo") == ann_and_bo(3, :reverse)
   expect parse("retract 4 Ann Lee vs Bo") == ann_and_bo(4, :retract)
+  expect parse("prizes 30 60 12.5") == :prizes([30, 60, 12.50])
 }
 
 test "spacing, comments and the case of keywords don't matter" {
@@ -81,4 +82,5 @@ test "says what's wrong with a line" {
   expect parse("pair 99999999999999999999") fails :bad_round
   expect parse(each("match Ann Bo", "reverse 1")) fails :bad_match
   expect parse(each("result 1", "correct 1 Ann vs Bo", "result 1 Ann 2:1 Bo")) fails :bad_score
+  expect parse(each("prizes", "prizes # 5", "prizes 5 x", "prizes 5, 3")) fails :bad_amount
 }

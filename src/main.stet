@@ -19,6 +19,7 @@ import ./tournament { replay }
 //   correct 1 Ann 2-0 Bo    it's replaced
 //   reverse 1 Ann vs Bo     it's turned the other way round
 //   retract 1 Ann vs Bo     it's taken back
+//   prizes 60 30 12.50      the prizes for places 1, 2, 3 and so on
 data Options {
   log: cli.FileOrDash?,  // the log to read, in place of standard input
 }

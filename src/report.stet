@@ -3,6 +3,7 @@ import ./findings
 import ./impact { is_affected }
 import ./layout { columns, describe, section, standings_table }
 import ./pairing { DrawId, Pairing }
+import ./prize_report { prizes_section }
 import ./round { Round }
 import ./scorecard { Played, Scorecard, all_uncounted, are_cards_of, scorecards }
 import ./standings { final_standings, rank_at_draw }
@@ -19,6 +20,7 @@ pub fn write(tournament: Tournament) -> Text {
   sections.push(findings.wrong_groups(tournament, cards))
   sections.push(findings.changed_standings(tournament, cards))
   sections.push(final_places(tournament, cards))
+  if prizes_section(tournament, cards) is some(prizes) { sections.push(prizes) }
   sections.join("\n")
 }
 

@@ -2,6 +2,7 @@
 part event_rules
 
 import ./events { DrawKind, Event, Name, RoundNumber, ScoreChange, ScoreLine, name_key }
+import ./money { Amount }
 import ./pairing { DrawId, Entry, Pairing, PlayerId }
 import ./round {
   Round, has_same_matches, is_all_scrapped, is_between, is_table_listed, keeps_past_scores,
@@ -26,6 +27,7 @@ pub type Tournament {
   pub readonly players: List<Player> = [],
   pub readonly rounds: List<Round> = [],
   pub readonly draws: List<Draw> = [],
+  pub readonly prizes: List<Amount> = [],  // This is the latest list, or empty if there's none.
   ids: Map<Text, PlayerId> = Map(),
   open_draw: DrawId? = none,  // This is the draw whose tables are being listed.
 }
@@ -148,6 +150,7 @@ fn Tournament.apply(edit self, line: Int, event: Event) {
 
   claim if event is :draw(_, _) | :seat(_, _) | :score(_) { @players == old @players }
   claim if event is not :draw(_, _) { @draws == old @draws }
+  claim if event is not :prizes(_) { @prizes == old @prizes }
 
   if event is not :seat(_, _) { @open_draw = none }
   match event {
@@ -156,6 +159,7 @@ fn Tournament.apply(edit self, line: Int, event: Event) {
     :draw(kind, round) => @start_draw(line, kind, round)
     :seat(player, opponent) => @seat(player, opponent)
     :score(score_line) => @change_score(line, score_line)
+    :prizes(amounts) => @prizes = amounts
   }
 }
 

@@ -1,0 +1,42 @@
+// The report's section on who is owed what in prizes.
+import ./accounts { Account, Settlement, settle }
+import ./layout { columns, section }
+import ./scorecard { Scorecard, are_cards_of }
+import ./sharing { total }
+import ./standings { final_standings }
+import ./tournament { Player, Tournament }
+
+// Returns none if the log doesn't mention prizes.
+pub fn prizes_section(tournament: Tournament, cards: [Scorecard]) -> Text? {
+  proved require are_cards_of(cards, tournament)
+
+  if tournament.prizes.is_empty() { return none }
+
+  standings = final_standings(tournament, cards)
+  var blocks = List<Text>()
+  settlement = settle(tournament, standings)
+  listed = settlement.accounts.filter(account => not account.is_empty())
+  if not listed.is_empty() { blocks.push(accounts_block(tournament.players, listed)) }
+  blocks.push(totals(tournament, settlement))
+  section("Prizes", blocks)
+}
+
+fn accounts_block(players: [Player], accounts: [Account]) -> Text {
+  var rows: List<List<Text>> = [["Place", "Player", "Awarded", "Holds", "Due"]]
+  for account in accounts {
+    var row: List<Text> = ["{account.place}", players[account.player].name]
+    row.append(["{account.awarded}", "{account.holds}", "{account.due}"])
+    if account.owed_to_player() > 0 { row.push("is owed {account.owed_to_player()}") }
+    if account.owed_to_shop() > 0 { row.push("owes {account.owed_to_shop()}") }
+    rows.push(row)
+  }
+
+  "Accounts:\n{columns(rows, [:right, :left, :right, :right, :right])}"
+}
+
+fn totals(tournament: Tournament, settlement: Settlement) -> Text {
+  to_players = settlement.accounts.sum(account => account.owed_to_player())
+  to_shop = settlement.accounts.sum(account => account.owed_to_shop())
+  "Of {total(tournament.prizes)} in prizes, {settlement.left_over} is left over.\n"
+    + "The shop owes {to_players}, and is owed {to_shop}.\n"
+}
