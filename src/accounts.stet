@@ -16,8 +16,8 @@ pub fn settle(tournament: Tournament, standings: [Standing]) -> Settlement {
   accounts = List.filled_by(standings.size, at => Account {
     player: standings[at].player,
     place: standings[at].place,
-    awarded: 0,
-    holds: 0,
+    awarded: tournament.awarded_to(standings[at].player),
+    holds: tournament.awarded_to(standings[at].player),
     due: shares.amounts[at],
   })
 

@@ -431,3 +431,86 @@ test "an amount with three decimals is refused" {
     """
   expect replay(log) fails BadLine { line: 3, .. }
 }
+
+test "a second award is refused" {
+  log = """
+    enter Ann
+    enter Bo
+    enter Cy
+    enter Di
+    prizes 60 30 10
+    pair 1
+    match Ann vs Bo
+    match Cy vs Di
+    result 1 Ann 2-0 Bo
+    result 1 Cy 2-1 Di
+    pair 2
+    match Ann vs Cy
+    match Bo vs Di
+    result 2 Ann 2-1 Cy
+    result 2 Bo 2-0 Di
+    award
+    reverse 2 Ann vs Cy
+    award
+    """
+  expect replay(log) fails BadLine { line: 18, .. }
+}
+
+test "an award with no prize list gives nothing, and a restored score has no row" {
+  log = """
+    enter Ann
+    enter Bo
+    pair 1
+    match Ann vs Bo
+    result 1 Ann 2-0 Bo
+    reverse 1 Ann vs Bo
+    award
+    retract 1 Ann vs Bo
+    result 1 Bo 2-0 Ann
+    """
+  expect report_on(log) == """
+    Round 1
+    =======
+    Paired at line 3, with everyone on 0 points.
+
+    Played:
+      Ann 0-2 Bo  corrected at line 9
+
+    Corrected scores
+    ================
+    Round 1, Ann vs Bo:
+      line 5  Ann 2-0 Bo
+      line 6  Ann 0-2 Bo
+      line 8  retracted
+      line 9  Ann 0-2 Bo
+    It affected no match.
+
+    Wrong points groups
+    ===================
+    None.
+
+    Changed places and tiebreaks
+    ============================
+    With each score as it was first entered -> as it was corrected:
+       Place  Player  Points             OMW%              GW%             OGW%
+      2 -> 1  Bo      0 -> 3  100.00 -> 33.33  33.33 -> 100.00  100.00 -> 33.33
+      1 -> 2  Ann     3 -> 0  33.33 -> 100.00  100.00 -> 33.33  33.33 -> 100.00
+
+    Final places
+    ============
+      Place  Player  Points    OMW%     GW%    OGW%
+          1  Bo           3   33.33  100.00   33.33
+          2  Ann          0  100.00   33.33  100.00
+
+    Prizes
+    ======
+    As awarded at line 7 -> now:
+      Place  Player  Points    OMW%     GW%    OGW%
+          1  Bo           3   33.33  100.00   33.33
+          2  Ann          0  100.00   33.33  100.00
+
+    Of 0.00 in prizes, 0.00 is left over.
+    The shop owes 0.00, and is owed 0.00.
+
+    """
+}

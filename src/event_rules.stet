@@ -34,6 +34,7 @@ spec fn Tournament.allows(self, event: Event) -> Bool {
       @can_seat(name) and @can_seat(other) and @player_named(name) != @player_named(other)
     :score(entered) => @can_score(entered)
     :prizes(_) => true
+    :award => @rounds.size > 0 and @award is none
   }
 }
 
@@ -72,6 +73,7 @@ spec fn is_applied(was: Tournament, now: Tournament, line: Int, event: Event) ->
     :seat(player, opponent) => is_seated(was, now, player, opponent)
     :score(entered) => is_scored(was, now, line, entered)
     :prizes(amounts) => now.prizes == amounts
+    :award => now.award is some(award) and award.line == line
   }
 }
 

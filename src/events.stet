@@ -34,18 +34,20 @@ pub type Event =
   | seat(player: Name, opponent: Name?)  // A bye has no opponent.
   | score(ScoreLine)
   | prizes(List<Amount>)
+  | award
 
 pub table SyntaxError | message: Str {
   not_utf8            | "the line isn't UTF-8"
   inner_line_break    | "expected each line to end with LF or CR LF, but found another line break"
   control_character   | "the line has a control character"
-  unknown_event       | "expected enter, withdraw, pair, amend, match, bye, result, correct, reverse, retract or prizes"
+  unknown_event       | "expected enter, withdraw, pair, amend, match, bye, result, correct, reverse, retract, prizes or award"
   missing_name        | "expected a player's name"
   bad_name            | "a name can't have the word vs or a score in it"
   bad_round           | "expected a round's number, counting from 1"
   bad_match           | "expected two players, as in: Ann vs Bo"
   bad_score           | "expected two players with a score between them, as in: Ann 2-1 Bo"
   bad_amount          | "expected an amount from 0 to 1000000 with at most two decimals, as in: 12.50"
+  bad_award           | "expected nothing after award"
 }
 
 // Returns none for a line that's blank or has only a comment.
@@ -80,6 +82,7 @@ pub fn parse(line: [u8]) -> Event? {
     "reverse" => :score(parse_without_score(rest, :reverse))
     "retract" => :score(parse_without_score(rest, :retract))
     "prizes" => :prizes(parse_prizes(rest))
+    "award" => if rest.is_empty() { :award } else { fail SyntaxError.bad_award }
     else => fail SyntaxError.unknown_event
   }
 }

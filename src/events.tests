@@ -15,6 +15,7 @@ test "reads each kind of event" {
   expect parse("reverse 3 Ann Lee vs Bo") == ann_and_bo(3, :reverse)
   expect parse("retract 4 Ann Lee vs Bo") == ann_and_bo(4, :retract)
   expect parse("prizes 30 60 12.5") == :prizes([30, 60, 12.50])
+  expect parse("award") == :award
 }
 
 test "spacing, comments and the case of keywords don't matter" {
@@ -83,4 +84,5 @@ test "says what's wrong with a line" {
   expect parse(each("match Ann Bo", "reverse 1")) fails :bad_match
   expect parse(each("result 1", "correct 1 Ann vs Bo", "result 1 Ann 2:1 Bo")) fails :bad_score
   expect parse(each("prizes", "prizes # 5", "prizes 5 x", "prizes 5, 3")) fails :bad_amount
+  expect parse(each("award Ann", "award 1", "award #late")) fails :bad_award
 }

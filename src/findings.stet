@@ -1,6 +1,8 @@
 // The report's sections on what the scorekeeping mistakes changed.
 import ./impact { Effect, PointsGroup, effects_of, points_group }
-import ./layout { columns, describe, percent, section, standings_alignments, standings_headings }
+import ./layout {
+  columns, comparison_row, describe, section, standings_alignments, standings_headings,
+}
 import ./pairing { Pairing }
 import ./scorecard { Scorecard, all_played }
 import ./standings { Standing, Tiebreak, rank }
@@ -92,15 +94,7 @@ pub fn changed_standings(tournament: Tournament, cards: [Scorecard]) -> Text {
   var rows: List<List<Text>> = [standings_headings()]
   for now in rank(cards, :final) {
     was = uncorrected[now.player]
-    if not has_changed(was, now) { continue }
-
-    var row: List<Text> = [
-      change(was.place, now.place, place => "{place}"),
-      tournament.players[now.player].name,
-      change(was.points, now.points, points => "{points}"),
-    ]
-    row.append(Tiebreak.all.map(each => change(was.tiebreak(each), now.tiebreak(each), percent)))
-    rows.push(row)
+    if has_changed(was, now) { rows.push(comparison_row(tournament.players, was, now)) }
   }
 
   body = if rows.size == 1 {
@@ -116,9 +110,4 @@ fn has_changed(was: Standing, now: Standing) -> Bool {
   was.place != now.place
     or was.points != now.points
     or Tiebreak.all.any(each => was.tiebreak(each) != now.tiebreak(each))
-}
-
-// This compares the values and not their text, so that rounding can't hide a change.
-fn change<T: Equal>(was: T, now: T, show: fn(T) -> Text) -> Text {
-  if was == now { show(now) } else { "{show(was)} -> {show(now)}" }
 }

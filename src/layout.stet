@@ -22,7 +22,7 @@ pub fn describe(players: [Player], pairing: Pairing, score: Score? = none) -> Te
   "{name} {score?.text() else "vs"} {players[opponent].name}"
 }
 
-pub fn percent(rate: Fraction?) -> Text { rate?.percent() else "-" }
+fn percent(rate: Fraction?) -> Text { rate?.percent() else "-" }
 
 pub const standings_alignments: List<Align> = [:right, :left, :right, :right, :right, :right]
 
@@ -42,4 +42,20 @@ pub fn standings_table(players: [Player], standings: [Standing]) -> Text {
   }
 
   columns(rows, standings_alignments)
+}
+
+// Shows one player's standing, with "was -> now" wherever it has changed.
+pub fn comparison_row(players: [Player], was: Standing, now: Standing) -> List<Text> {
+  var row: List<Text> = [
+    change(was.place, now.place, place => "{place}"),
+    players[now.player].name,
+    change(was.points, now.points, points => "{points}"),
+  ]
+  row.append(Tiebreak.all.map(each => change(was.tiebreak(each), now.tiebreak(each), percent)))
+  row
+}
+
+// This compares the values and not their text, so that rounding can't hide a change.
+fn change<T: Equal>(was: T, now: T, show: fn(T) -> Text) -> Text {
+  if was == now { show(now) } else { "{show(was)} -> {show(now)}" }
 }

@@ -20,6 +20,7 @@ import ./tournament { replay }
 //   reverse 1 Ann vs Bo     it's turned the other way round
 //   retract 1 Ann vs Bo     it's taken back
 //   prizes 60 30 12.50      the prizes for places 1, 2, 3 and so on
+//   award                   they're handed out, on the places as they stand
 data Options {
   log: cli.FileOrDash?,  // the log to read, in place of standard input
 }

@@ -1,24 +1,40 @@
 // The report's section on who is owed what in prizes.
 import ./accounts { Account, Settlement, settle }
-import ./layout { columns, section }
+import ./award { Award }
+import ./layout { columns, comparison_row, section, standings_alignments, standings_headings }
 import ./scorecard { Scorecard, are_cards_of }
 import ./sharing { total }
-import ./standings { final_standings }
+import ./standings { Standing, final_standings }
 import ./tournament { Player, Tournament }
 
 // Returns none if the log doesn't mention prizes.
 pub fn prizes_section(tournament: Tournament, cards: [Scorecard]) -> Text? {
   proved require are_cards_of(cards, tournament)
 
-  if tournament.prizes.is_empty() { return none }
+  if tournament.prizes.is_empty() and tournament.award is none { return none }
 
   standings = final_standings(tournament, cards)
   var blocks = List<Text>()
+  if tournament.award is some(award) {
+    blocks.push(comparison_block(tournament.players, award, standings))
+  }
+
   settlement = settle(tournament, standings)
   listed = settlement.accounts.filter(account => not account.is_empty())
   if not listed.is_empty() { blocks.push(accounts_block(tournament.players, listed)) }
   blocks.push(totals(tournament, settlement))
   section("Prizes", blocks)
+}
+
+fn comparison_block(players: [Player], award: Award, standings: [Standing]) -> Text {
+  as_awarded = award.standings.sorted_by(standing => standing.player)
+  var rows: List<List<Text>> = [standings_headings()]
+  for now in standings {
+    // Those who entered after the award have higher numbers.
+    if as_awarded.get(now.player) is some(was) { rows.push(comparison_row(players, was, now)) }
+  }
+
+  "As awarded at line {award.line} -> now:\n{columns(rows, standings_alignments)}"
 }
 
 fn accounts_block(players: [Player], accounts: [Account]) -> Text {

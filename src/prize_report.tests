@@ -34,3 +34,16 @@ test "a total may be more than the largest amount" {
 
     """
 }
+
+test "an award before anybody entered compares nobody" {
+  expect prizes_in("pair 1\naward\n{each("", "enter Ann")}") == """
+    Prizes
+    ======
+    As awarded at line 2 -> now:
+      Place  Player  Points  OMW%  GW%  OGW%
+
+    Of 0.00 in prizes, 0.00 is left over.
+    The shop owes 0.00, and is owed 0.00.
+
+    """
+}

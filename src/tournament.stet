@@ -1,8 +1,9 @@
 // Replays the log's events, and keeps all that happened, including what was later undone.
 part event_rules
 
+import ./award { Award }
 import ./events { DrawKind, Event, Name, RoundNumber, ScoreChange, ScoreLine, name_key }
-import ./money { Amount }
+import ./money { Amount, Money }
 import ./pairing { DrawId, Entry, Pairing, PlayerId }
 import ./round {
   Round, has_same_matches, is_all_scrapped, is_between, is_table_listed, keeps_past_scores,
@@ -28,6 +29,7 @@ pub type Tournament {
   pub readonly rounds: List<Round> = [],
   pub readonly draws: List<Draw> = [],
   pub readonly prizes: List<Amount> = [],  // This is the latest list, or empty if there's none.
+  pub readonly award: Award? = none,
   ids: Map<Text, PlayerId> = Map(),
   open_draw: DrawId? = none,  // This is the draw whose tables are being listed.
 }
@@ -45,6 +47,8 @@ pub type Tournament {
   // Tables only ever go to the latest draw.
   claim if @open_draw is some(draw) { draw == @draws.size - 1 and @rounds.size > 0 }
 
+pub fn Tournament.awarded_to(self, player: PlayerId) -> Money { @award?.given_to(player) else 0 }
+
 type Refusal =
   | not_entered(Name)
   | already_entered(Name)
@@ -56,6 +60,7 @@ type Refusal =
   | no_such_match(ScoreLine)
   | has_other_score
   | has_no_score
+  | already_awarded(line: Int)
 
 fn Refusal.message(self) -> Text {
   match self {
@@ -69,6 +74,7 @@ fn Refusal.message(self) -> Text {
     :no_such_match(line) => "{line.player} and {line.opponent} weren't paired in round {line.round}"
     :has_other_score => "this match has a different score already, so use correct to change it"
     :has_no_score => "this match has no score to change, so use result to enter one"
+    :already_awarded(line) => "the prizes were already awarded at line {line}"
   }
 }
 
@@ -160,6 +166,7 @@ fn Tournament.apply(edit self, line: Int, event: Event) {
     :seat(player, opponent) => @seat(player, opponent)
     :score(score_line) => @change_score(line, score_line)
     :prizes(amounts) => @prizes = amounts
+    :award => @hand_out_prizes(line)
   }
 }
 
@@ -247,4 +254,10 @@ fn changed_score(pairing: Pairing, player: PlayerId, change: ScoreChange) -> Sco
     :reverse => current.flipped()
     :retract => none
   }
+}
+
+fn Tournament.hand_out_prizes(edit self, line: Int) {
+  if @rounds.is_empty() { fail Refusal.not_paired(1) }
+  if @award is some(earlier) { fail Refusal.already_awarded(earlier.line) }
+  @award = Award(self, line)
 }

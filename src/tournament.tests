@@ -150,3 +150,18 @@ test "refuses a line that can't have happened" {
   expect refusal(each("correct 1 Ann 2-0 Bo", "reverse 1 Ann vs Bo", "retract 1 Ann vs Bo"))
     == "10: this match has no score to change, so use result to enter one"
 }
+
+test "the prizes are awarded once, after the first draw" {
+  expect replay("enter Ann\nprizes 5\naward") fails BadLine {
+    line: 3,
+    message: "round 1 hasn't been paired yet",
+  }
+
+  expect refusal("award\npair 2\naward") == "12: the prizes were already awarded at line 10"
+}
+
+test "an award goes by the list and the places at its line, even provisional ones" {
+  later = each("", "prizes 9", "reverse 1 Ann vs Bo", "pair 1", "enter Flo\npair 2\nbye Flo")
+  tournament = after_first_draw("result 1 Ann 2-0 Bo\nprizes 30 20 10 5\naward\n{later}")
+  expect List.filled_by(6, player => tournament.awarded_to(player)) == [30, 10, 2.50, 2.50, 20, 0]
+}
