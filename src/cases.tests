@@ -514,3 +514,186 @@ test "an award with no prize list gives nothing, and a restored score has no row
 
     """
 }
+
+test "a score that's reversed after the award moves a third player's prize" {
+  log = """
+    enter Ann
+    enter Bo
+    enter Cy
+    enter Di
+    prizes 60 30 10
+    pair 1
+    match Ann vs Bo
+    match Cy vs Di
+    result 1 Ann 2-0 Bo
+    result 1 Cy 2-1 Di
+    pair 2
+    match Ann vs Cy
+    match Bo vs Di
+    result 2 Ann 2-1 Cy
+    result 2 Bo 2-0 Di
+    award
+    reverse 2 Ann vs Cy
+    """
+  expect report_on(log) == """
+    Round 1
+    =======
+    Paired at line 6, with everyone on 0 points.
+
+    Played:
+      Ann 2-0 Bo
+      Cy 2-1 Di
+
+    Round 2
+    =======
+    Paired at line 11, on these standings:
+      Place  Player  Points    OMW%     GW%    OGW%
+          1  Ann          3   33.33  100.00   33.33
+          2  Cy           3   33.33   66.67   33.33
+          3  Bo           0  100.00   33.33  100.00
+          4  Di           0  100.00   33.33   66.67
+
+    Played:
+      Ann 1-2 Cy  corrected at line 17
+      Bo 2-0 Di
+
+    Corrected scores
+    ================
+    Round 2, Ann vs Cy:
+      line 14  Ann 2-1 Cy
+      line 17  Ann 1-2 Cy
+    It affected no match.
+
+    Wrong points groups
+    ===================
+    None.
+
+    Changed places and tiebreaks
+    ============================
+    With each score as it was first entered -> as it was corrected:
+       Place  Player  Points            OMW%             GW%            OGW%
+      2 -> 1  Cy      3 -> 6  66.67 -> 41.67  50.00 -> 66.67  56.67 -> 46.67
+      1 -> 2  Ann     6 -> 3  50.00 -> 75.00  80.00 -> 60.00  50.00 -> 58.33
+      2 -> 3  Bo           3  66.67 -> 41.67           50.00  56.67 -> 46.67
+           4  Di           0  50.00 -> 75.00           33.33  50.00 -> 58.33
+
+    Final places
+    ============
+      Place  Player  Points   OMW%    GW%   OGW%
+          1  Cy           6  41.67  66.67  46.67
+          2  Ann          3  75.00  60.00  58.33
+          3  Bo           3  41.67  50.00  46.67
+          4  Di           0  75.00  33.33  58.33
+
+    Prizes
+    ======
+    As awarded at line 16 -> now:
+       Place  Player  Points            OMW%             GW%            OGW%
+      2 -> 1  Cy      3 -> 6  66.67 -> 41.67  50.00 -> 66.67  56.67 -> 46.67
+      1 -> 2  Ann     6 -> 3  50.00 -> 75.00  80.00 -> 60.00  50.00 -> 58.33
+      2 -> 3  Bo           3  66.67 -> 41.67           50.00  56.67 -> 46.67
+           4  Di           0  50.00 -> 75.00           33.33  50.00 -> 58.33
+
+    Counted differently since:
+      Round  Then        Now
+          2  Ann 2-1 Cy  Ann 1-2 Cy
+
+    Accounts:
+      Place  Player  Awarded  Holds    Due
+          1  Cy        20.00  20.00  60.00  is owed 40.00
+          2  Ann       60.00  60.00  30.00  owes 30.00
+          3  Bo        20.00  20.00  10.00  owes 10.00
+
+    Of 100.00 in prizes, 0.00 is left over.
+    The shop owes 40.00, and is owed 40.00.
+
+    """
+}
+
+test "a late result, a new player and a new list all follow the award" {
+  log = """
+    enter Ann
+    enter Bo
+    enter Cy
+    enter Di
+    enter Eve
+    prizes 30 20 10
+    pair 1
+    match Ann vs Bo
+    match Cy vs Di
+    bye Eve
+    result 1 Ann 2-1 Bo
+    award
+    result 1 Di 2-0 Cy
+    enter Flo
+    amend 1
+    match Flo vs Eve
+    result 1 Flo 2-1 Eve
+    prizes 40 20 10
+    """
+  expect report_on(log) == """
+    Round 1
+    =======
+    Paired at line 7, with everyone on 0 points.
+
+    Amended at line 15, with everyone on 0 points.
+
+    Played:
+      Ann 2-1 Bo
+      Cy 0-2 Di
+      Flo 2-1 Eve  paired at line 15
+
+    Scrapped:
+      Eve (bye)  at line 15
+
+    Corrected scores
+    ================
+    None.
+
+    Wrong points groups
+    ===================
+    None.
+
+    Changed places and tiebreaks
+    ============================
+    None.
+
+    Final places
+    ============
+      Place  Player  Points    OMW%     GW%    OGW%
+          1  Di           3   33.33  100.00   33.33
+          2  Ann          3   33.33   66.67   33.33
+          2  Flo          3   33.33   66.67   33.33
+          4  Cy           0  100.00   33.33  100.00
+          5  Bo           0  100.00   33.33   66.67
+          5  Eve          0  100.00   33.33   66.67
+
+    Prizes
+    ======
+    As awarded at line 12 -> now:
+       Place  Player  Points         OMW%              GW%         OGW%
+      4 -> 1  Di      0 -> 3   - -> 33.33      - -> 100.00   - -> 33.33
+      1 -> 2  Ann          3        33.33            66.67        33.33
+           4  Cy           0  - -> 100.00       - -> 33.33  - -> 100.00
+      3 -> 5  Bo           0       100.00            33.33        66.67
+      2 -> 5  Eve     3 -> 0  - -> 100.00  100.00 -> 33.33   - -> 66.67
+
+    Counted differently since:
+      Round  Then       Now
+          1  -          Cy 0-2 Di
+          1  Eve (bye)  -
+          1  -          Flo 2-1 Eve
+
+    Accounts:
+      Place  Player  Awarded  Holds    Due
+          1  Di         0.00   0.00  40.00  is owed 40.00
+          2  Ann       30.00  30.00  15.00  owes 15.00
+          2  Flo        0.00   0.00  15.00  is owed 15.00
+          5  Bo        10.00  10.00   0.00  owes 10.00
+          5  Eve       20.00  20.00   0.00  owes 20.00
+
+    Of 70.00 in prizes, 0.00 is left over.
+    The shop owes 55.00, and is owed 45.00.
+
+    """
+}

@@ -74,6 +74,11 @@ pub fn Pairing.final_score(self) -> Score? {
   @entries.last()?.score
 }
 
+// Returns none if the table has no score, or was scrapped.
+pub fn Pairing.counted_score(self) -> Score? {
+  if @survives() { @final_score() } else { none }
+}
+
 // Turns a score from the table's side to that of one of its players, or back.
 pub fn Pairing.from_side_of(self, player: PlayerId, score: Score) -> Score {
   if player == @player { score } else { score.flipped() }

@@ -1,7 +1,9 @@
 // The report's section on who is owed what in prizes.
 import ./accounts { Account, Settlement, settle }
-import ./award { Award }
-import ./layout { columns, comparison_row, section, standings_alignments, standings_headings }
+import ./award { Award, Recount }
+import ./layout {
+  columns, comparison_row, describe, section, standings_alignments, standings_headings,
+}
 import ./scorecard { Scorecard, are_cards_of }
 import ./sharing { total }
 import ./standings { Standing, final_standings }
@@ -17,6 +19,8 @@ pub fn prizes_section(tournament: Tournament, cards: [Scorecard]) -> Text? {
   var blocks = List<Text>()
   if tournament.award is some(award) {
     blocks.push(comparison_block(tournament.players, award, standings))
+    recounts = award.recounts(tournament.rounds)
+    if not recounts.is_empty() { blocks.push(recounts_block(tournament.players, recounts)) }
   }
 
   settlement = settle(tournament, standings)
@@ -35,6 +39,20 @@ fn comparison_block(players: [Player], award: Award, standings: [Standing]) -> T
   }
 
   "As awarded at line {award.line} -> now:\n{columns(rows, standings_alignments)}"
+}
+
+fn recounts_block(players: [Player], recounts: [Recount]) -> Text {
+  var rows: List<List<Text>> = [["Round", "Then", "Now"]]
+  for recount in recounts {
+    var row: List<Text> = ["{recount.round}"]
+    for score in [recount.then, recount.now] {
+      row.push(if score is none { "-" } else { describe(players, recount.pairing, score) })
+    }
+
+    rows.push(row)
+  }
+
+  "Counted differently since:\n{columns(rows, [:right])}"
 }
 
 fn accounts_block(players: [Player], accounts: [Account]) -> Text {

@@ -47,3 +47,24 @@ test "an award before anybody entered compares nobody" {
 
     """
 }
+
+// Returns the rows of what counted differently, if these lines follow an award.
+fn recounted_after(lines: Str) -> List<Text> {
+  played = "enter Ann\nenter Bo\nenter Cy\npair 1\nmatch Ann vs Bo\nbye Cy\nresult 1 Ann 2-0 Bo"
+  printed = prizes_in("{played}\naward\n{lines}") else panic("the log has an award")
+  rest = printed.cut_text("Counted differently since:\n").1 else return []
+  rest.cut_text("\n\n").0.lines()[1..].map(row => row.words().list().join(" "))
+}
+
+test "a match that stands is the same table, and one that's drawn anew is another" {
+  expect recounted_after("pair 1\nbye Cy\nmatch Bo vs Ann") == ["1 Cy (bye) -", "1 - Cy (bye)"]
+  expect recounted_after("retract 1 Ann vs Bo\namend 1\nmatch Ann vs Bo\nresult 1 Ann 2-0 Bo")
+    == ["1 Ann 2-0 Bo -", "1 - Ann 2-0 Bo"]
+}
+
+test "a table has a row if its games differ, but not if it counted at neither time" {
+  expect recounted_after("correct 1 Bo 1-2 Ann") == ["1 Ann 2-0 Bo Ann 2-1 Bo"]
+  expect recounted_after("pair 2\nmatch Ann vs Cy\nbye Bo\nretract 1 Ann vs Bo")
+    == ["1 Ann 2-0 Bo -", "2 - Bo (bye)"]
+  expect recounted_after("pair 2\nmatch Ann vs Cy\nbye Bo\nresult 2 Ann 2-0 Cy\npair 2").is_empty()
+}
