@@ -17,7 +17,7 @@ pub fn settle(tournament: Tournament, standings: [Standing]) -> Settlement {
     player: standings[at].player,
     place: standings[at].place,
     awarded: tournament.awarded_to(standings[at].player),
-    holds: tournament.awarded_to(standings[at].player),
+    holds: tournament.held_by(standings[at].player),
     due: shares.amounts[at],
   })
 

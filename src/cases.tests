@@ -697,3 +697,102 @@ test "a late result, a new player and a new list all follow the award" {
 
     """
 }
+
+test "payments and reclaims change what players hold" {
+  log = """
+    enter Ann Lee
+    enter Table 2
+    enter Cy
+    prizes 25 10
+    pair 1
+    match Ann Lee vs Table 2
+    bye Cy
+    result 1 Ann Lee 2-1 Table 2
+    award
+    correct 1 Table 2 2-0 Ann Lee
+    reclaim 25.00 ann lee
+    pay 20 Table 2
+    PAY 7.5 Cy # by mistake
+    """
+  expect report_on(log) == """
+    Round 1
+    =======
+    Paired at line 5, with everyone on 0 points.
+
+    Played:
+      Ann Lee 0-2 Table 2  corrected at line 10
+      Cy (bye)
+
+    Corrected scores
+    ================
+    Round 1, Ann Lee vs Table 2:
+      line 8   Ann Lee 2-1 Table 2
+      line 10  Ann Lee 0-2 Table 2
+    It affected no match.
+
+    Wrong points groups
+    ===================
+    None.
+
+    Changed places and tiebreaks
+    ============================
+    With each score as it was first entered -> as it was corrected:
+       Place  Player   Points             OMW%              GW%             OGW%
+      3 -> 1  Table 2  0 -> 3  100.00 -> 33.33  33.33 -> 100.00   66.67 -> 33.33
+      1 -> 3  Ann Lee  3 -> 0  33.33 -> 100.00   66.67 -> 33.33  33.33 -> 100.00
+
+    Final places
+    ============
+      Place  Player   Points    OMW%     GW%    OGW%
+          1  Table 2       3   33.33  100.00   33.33
+          2  Cy            3       -  100.00       -
+          3  Ann Lee       0  100.00   33.33  100.00
+
+    Prizes
+    ======
+    As awarded at line 9 -> now:
+       Place  Player   Points             OMW%              GW%             OGW%
+      3 -> 1  Table 2  0 -> 3  100.00 -> 33.33  33.33 -> 100.00   66.67 -> 33.33
+           2  Cy            3                -           100.00                -
+      1 -> 3  Ann Lee  3 -> 0  33.33 -> 100.00   66.67 -> 33.33  33.33 -> 100.00
+
+    Counted differently since:
+      Round  Then                 Now
+          1  Ann Lee 2-1 Table 2  Ann Lee 0-2 Table 2
+
+    Accounts:
+      Place  Player   Awarded  Holds    Due
+          1  Table 2     0.00  20.00  25.00  is owed 5.00
+          2  Cy         10.00  17.50  10.00  owes 7.50
+          3  Ann Lee    25.00   0.00   0.00
+
+    Of 35.00 in prizes, 0.00 is left over.
+    The shop owes 5.00, and is owed 7.50.
+
+    """
+}
+
+test "reclaiming more than a player holds is refused" {
+  log = """
+    enter Ann
+    enter Bo
+    enter Cy
+    enter Di
+    prizes 60 30 10
+    pair 1
+    match Ann vs Bo
+    match Cy vs Di
+    result 1 Ann 2-0 Bo
+    result 1 Cy 2-1 Di
+    pair 2
+    match Ann vs Cy
+    match Bo vs Di
+    result 2 Ann 2-1 Cy
+    result 2 Bo 2-0 Di
+    award
+    pay 5 Bo
+    reclaim 25 Bo
+    reclaim 0.01 Bo
+    """
+  expect replay(log) fails BadLine { line: 19, .. }
+}

@@ -35,6 +35,9 @@ spec fn Tournament.allows(self, event: Event) -> Bool {
     :score(entered) => @can_score(entered)
     :prizes(_) => true
     :award => @rounds.size > 0 and @award is none
+    :pay(_, name) => @award is not none and @player_named(name) is not none
+    :reclaim(amount, name) =>
+      @award is not none and @player_named(name) is some(id) and amount <= @held_by(id)
   }
 }
 
@@ -74,6 +77,8 @@ spec fn is_applied(was: Tournament, now: Tournament, line: Int, event: Event) ->
     :score(entered) => is_scored(was, now, line, entered)
     :prizes(amounts) => now.prizes == amounts
     :award => now.award is some(award) and award.line == line
+    :pay(amount, name) => changes_only_holding(was, now, name, amount.units)
+    :reclaim(amount, name) => changes_only_holding(was, now, name, -amount.units)
   }
 }
 
@@ -208,4 +213,11 @@ spec fn changes_only_round(was: Tournament, now: Tournament, changed: Int) -> Bo
   now.rounds.size == was.rounds.size
     and 0 <= changed < was.rounds.size
     and every at, round in was.rounds { at == changed or now.rounds[at] == round }
+}
+
+spec fn changes_only_holding(was: Tournament, now: Tournament, name: Str, cents: Int) -> Bool {
+  paid = was.player_named(name) else return false
+  every player: PlayerId {
+    now.held_by(player).units == was.held_by(player).units + if player == paid { cents } else { 0 }
+  }
 }

@@ -35,12 +35,14 @@ pub type Event =
   | score(ScoreLine)
   | prizes(List<Amount>)
   | award
+  | pay(amount: Amount, player: Name)
+  | reclaim(amount: Amount, player: Name)
 
 pub table SyntaxError | message: Str {
   not_utf8            | "the line isn't UTF-8"
   inner_line_break    | "expected each line to end with LF or CR LF, but found another line break"
   control_character   | "the line has a control character"
-  unknown_event       | "expected enter, withdraw, pair, amend, match, bye, result, correct, reverse, retract, prizes or award"
+  unknown_event       | "expected enter, withdraw, pair, amend, match, bye, result, correct, reverse, retract, prizes, award, pay or reclaim"
   missing_name        | "expected a player's name"
   bad_name            | "a name can't have the word vs or a score in it"
   bad_round           | "expected a round's number, counting from 1"
@@ -83,6 +85,8 @@ pub fn parse(line: [u8]) -> Event? {
     "retract" => :score(parse_without_score(rest, :retract))
     "prizes" => :prizes(parse_prizes(rest))
     "award" => if rest.is_empty() { :award } else { fail SyntaxError.bad_award }
+    "pay" => :pay(parse_first_amount(rest), parse_name(rest[1..]))
+    "reclaim" => :reclaim(parse_first_amount(rest), parse_name(rest[1..]))
     else => fail SyntaxError.unknown_event
   }
 }
@@ -110,6 +114,11 @@ fn parse_without_score(words: [Str], change: ScoreChange) -> ScoreLine {
 fn parse_prizes(words: [Str]) -> List<Amount> {
   if words.is_empty() { fail SyntaxError.bad_amount }
   words.map(word => parse_amount(word) else fail SyntaxError.bad_amount)
+}
+
+fn parse_first_amount(words: [Str]) -> Amount {
+  if words is [word, ..] and parse_amount(word) is some(amount) { return amount }
+  fail SyntaxError.bad_amount
 }
 
 fn parse_match(words: [Str]) -> (Name, Name) {

@@ -16,6 +16,8 @@ test "reads each kind of event" {
   expect parse("retract 4 Ann Lee vs Bo") == ann_and_bo(4, :retract)
   expect parse("prizes 30 60 12.5") == :prizes([30, 60, 12.50])
   expect parse("award") == :award
+  expect parse("pay 10 Ann Lee") == :pay(10, "Ann Lee")
+  expect parse("reclaim 0.5 7") == :reclaim(0.50, "7")
 }
 
 test "spacing, comments and the case of keywords don't matter" {
@@ -50,6 +52,8 @@ test "every word of a name is kept, in every event, up to a # that stands alone"
     ("correct 1 {name} 2-0 {name}", :score(ScoreLine { ..line, change: :correct(win) })),
     ("reverse 1 {name} vs {name}", :score(ScoreLine { ..line, change: :reverse })),
     ("retract 1 {name} vs {name}", :score(line)),
+    ("pay 5 {name}", :pay(5, name)),
+    ("reclaim 5 {name}", :reclaim(5, name)),
   ]
   for (text, event) in events {
     expect parse("{text}{comment}") == event
@@ -83,6 +87,11 @@ test "says what's wrong with a line" {
   expect parse("pair 99999999999999999999") fails :bad_round
   expect parse(each("match Ann Bo", "reverse 1")) fails :bad_match
   expect parse(each("result 1", "correct 1 Ann vs Bo", "result 1 Ann 2:1 Bo")) fails :bad_score
+}
+
+test "says what's wrong with a line about prizes" {
   expect parse(each("prizes", "prizes # 5", "prizes 5 x", "prizes 5, 3")) fails :bad_amount
   expect parse(each("award Ann", "award 1", "award #late")) fails :bad_award
+  expect parse(each("pay", "pay Ann", "pay Ann 5", "reclaim -5 Ann")) fails :bad_amount
+  expect parse(each("pay 5", "reclaim 5 # Ann")) fails :missing_name
 }

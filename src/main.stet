@@ -21,6 +21,8 @@ import ./tournament { replay }
 //   retract 1 Ann vs Bo     it's taken back
 //   prizes 60 30 12.50      the prizes for places 1, 2, 3 and so on
 //   award                   they're handed out, on the places as they stand
+//   pay 10 Ann              a player is given more, after the award
+//   reclaim 10 Ann          some is taken back from a player
 data Options {
   log: cli.FileOrDash?,  // the log to read, in place of standard input
 }

@@ -27,7 +27,9 @@ test "a bad or missing log gives a message and no report" with scenarios {
 
 test "the help describes the log" with scenarios {
   with_tool(() => {
-    expect run_command("--help").stdout.contains("result 1 Ann 2-1 Bo")
+    help = run_command("--help").stdout
+    expect help.contains("result 1 Ann 2-1 Bo")
+    expect ["prizes 60", "award  ", "pay 10 Ann", "reclaim 10 Ann"].all(line => help.contains(line))
   })
 }
 

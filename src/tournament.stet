@@ -30,6 +30,7 @@ pub type Tournament {
   pub readonly draws: List<Draw> = [],
   pub readonly prizes: List<Amount> = [],  // This is the latest list, or empty if there's none.
   pub readonly award: Award? = none,
+  net_paid: Map<PlayerId, Money> = Map(),  // This is what was paid, less what was reclaimed.
   ids: Map<Text, PlayerId> = Map(),
   open_draw: DrawId? = none,  // This is the draw whose tables are being listed.
 }
@@ -49,6 +50,10 @@ pub type Tournament {
 
 pub fn Tournament.awarded_to(self, player: PlayerId) -> Money { @award?.given_to(player) else 0 }
 
+pub fn Tournament.held_by(self, player: PlayerId) -> Money {
+  @awarded_to(player) + (@net_paid.get(player) else 0)
+}
+
 type Refusal =
   | not_entered(Name)
   | already_entered(Name)
@@ -61,6 +66,8 @@ type Refusal =
   | has_other_score
   | has_no_score
   | already_awarded(line: Int)
+  | not_awarded
+  | holds_less(name: Name, held: Money)
 
 fn Refusal.message(self) -> Text {
   match self {
@@ -75,6 +82,8 @@ fn Refusal.message(self) -> Text {
     :has_other_score => "this match has a different score already, so use correct to change it"
     :has_no_score => "this match has no score to change, so use result to enter one"
     :already_awarded(line) => "the prizes were already awarded at line {line}"
+    :not_awarded => "the prizes haven't been awarded yet"
+    :holds_less(name, held) => "{name} holds only {held}"
   }
 }
 
@@ -167,6 +176,8 @@ fn Tournament.apply(edit self, line: Int, event: Event) {
     :score(score_line) => @change_score(line, score_line)
     :prizes(amounts) => @prizes = amounts
     :award => @hand_out_prizes(line)
+    :pay(amount, name) => @pay(amount, name)
+    :reclaim(amount, name) => @reclaim(amount, name)
   }
 }
 
@@ -260,4 +271,17 @@ fn Tournament.hand_out_prizes(edit self, line: Int) {
   if @rounds.is_empty() { fail Refusal.not_paired(1) }
   if @award is some(earlier) { fail Refusal.already_awarded(earlier.line) }
   @award = Award(self, line)
+}
+
+fn Tournament.pay(edit self, amount: Amount, name: Str) {
+  if @award is none { fail Refusal.not_awarded }
+  player = @id_of(name)
+  @net_paid.get_or_insert(player, 0) += amount
+}
+
+fn Tournament.reclaim(edit self, amount: Amount, name: Str) {
+  if @award is none { fail Refusal.not_awarded }
+  player = @id_of(name)
+  if amount > @held_by(player) { fail Refusal.holds_less(name, @held_by(player)) }
+  @net_paid.get_or_insert(player, 0) -= amount
 }

@@ -165,3 +165,23 @@ test "an award goes by the list and the places at its line, even provisional one
   tournament = after_first_draw("result 1 Ann 2-0 Bo\nprizes 30 20 10 5\naward\n{later}")
   expect List.filled_by(6, player => tournament.awarded_to(player)) == [30, 10, 2.50, 2.50, 20, 0]
 }
+
+test "money only changes hands after the award, with someone who has entered" {
+  action = each("pay", "reclaim")
+  expect refusal("prizes 9\n{action} 0 Ann") == "11: the prizes haven't been awarded yet"
+  expect refusal("award\n{action} 0 Zed") == "11: Zed hasn't entered"
+  expect refusal("award\n{each("enter Flo", "enter Flo\nwithdraw Flo")}\n{action} 0 Flo")
+    == "accepted"
+}
+
+test "all that a player holds can be reclaimed, and no more" {
+  paid = "prizes 9\naward\nprizes 50\npay 1000000 Éd\nreclaim 1000000 Éd\npay 0.5 Éd"
+  expect after_first_draw("{paid}\nreclaim 9.50 Éd").held_by(4) == 0
+  expect refusal("{paid}\nreclaim 9.51 Éd") == "16: Éd holds only 9.50"
+  expect refusal("{paid}\nreclaim 0.01 Ann") == "16: Ann holds only 0.00"
+}
+
+test "each event about prizes ends a draw's list of tables" {
+  ending = each("pair 2\nprizes 5", "pair 2\naward", "award\npair 2\n{each("pay", "reclaim")} 0 Bo")
+  expect refusal("{ending}\nbye Ann").ends_with("have to come straight after a pair or amend line")
+}
