@@ -22,6 +22,8 @@ const games: List<(Int, Int, Int)> = [
 const whole = 3 * 27_720 * 12
 const no_rate = -1
 
+const prizes_heading = "\nPrizes\n======\n"
+
 // A bye has one player. `sheet` is the position of the scoresheet that the match was drawn from.
 data Match {
   id: Int,
@@ -35,6 +37,9 @@ data Match {
   slips: List<(Int, (Int, Int, Int)?)> = [],  // These are the lines that changed its score.
 }
 
+// A copy of the scoresheet at the award, and of what it gave each player who had entered.
+data Awarded { line: Int, sheet: List<Match>, placings: List<List<Int>>, cents: List<Int> }
+
 data Model {
   log: List<Text> = [],
   is_active: List<Bool> = [],
@@ -47,6 +52,9 @@ data Model {
   standings_at_draws: List<Text> = [],
   scrapped: List<(Match, Int)> = [],      // Each has the line of the draw that scrapped it.
   left_out: Map<Int, List<Int>> = Map(),  // These are the players who had no seat in each round.
+  prizes: List<Int> = [],                 // All money is in cents.
+  awarded: Awarded? = none,
+  holds: List<Int> = List.filled(max_players, 0),
 }
 
 fn is_scored_match(played: Match) -> Bool { played.players.size == 2 and played.score is not none }
@@ -262,6 +270,37 @@ fn Model.change_scrapped_score(edit self, edit rng: Rng) {
   }
 }
 
+fn money(cents: Int) -> Text { "{cents / 100}.{(cents % 100).zero_pad(2)}" }
+
+fn random_cents(edit rng: Rng) -> Int { rng.below([1, 5, 10_000, 100_000_001][rng.below(4)]) }
+
+// Returns each player's share. One who is level with others covers as many places as they are.
+fn Model.shares(self) -> List<Int> {
+  places = @placings(@matches).map(own => own[0])
+  places.map(place => {
+    level = places.count(other => other == place)
+    List.filled_by(level, below => @prizes.get(place - 1 + below) else 0).sum() / level
+  })
+}
+
+fn Model.handle_prizes(edit self, edit rng: Rng) {
+  if rng.below(3) == 0 {
+    @prizes = List.filled_by(1 + rng.below(max_players + 1), _ => random_cents(edit rng))
+    @log.push("prizes {@prizes.map(money).join(" ")}")
+  } else if @awarded is not none {
+    player = rng.below(@is_active.size)
+    cents = random_cents(edit rng)
+    change = if rng.below(2) == 0 { cents } else { -min(cents, @holds[player]) }
+    @holds[player] += change
+    @log.push("{if change < 0 { "reclaim" } else { "pay" }} {money(change.abs())} P{player}")
+  } else if @round > 0 and rng.below(2) == 0 {
+    @log.push("award")
+    cents = @shares()
+    for player, share in cents { @holds[player] = share }
+    @awarded = Awarded { line: @log.size, sheet: @matches, placings: @placings(@matches), cents }
+  }
+}
+
 fn careless_tournament(seed: u64) -> Model {
   var rng = random.new(seed), model = Model {}
   for player in 0..2 + rng.below(max_players - 2) {
@@ -269,6 +308,7 @@ fn careless_tournament(seed: u64) -> Model {
     model.is_active.push(true)
   }
 
+  model.handle_prizes(edit rng)
   for round in 1..=max_rounds {
     model.round = round
     model.tables.clear()
@@ -286,6 +326,8 @@ fn careless_tournament(seed: u64) -> Model {
           }
         }
       }
+
+      if rng.below(2) == 0 { model.handle_prizes(edit rng) }
     }
   }
 
@@ -396,27 +438,78 @@ fn Model.wrong_groups(self) -> List<Text> {
   })
 }
 
-fn Model.changed_standings(self) -> List<Text> {
-  uncorrected = @placings(@matches.map(each => Match { ..each, score: each.first_score }))
-  var rows = List<(Int, Text)>()
-  for player, now in @placings(@matches) {
-    was = uncorrected[player]
-    cells = List.filled_by(now.size, column => {
-      values: List<Int> = if was[column] == now[column] {
-        [now[column]]
-      } else {
-        [was[column], now[column]]
-      }
+// Returns the players in the order of the final places.
+fn Model.best_first(self) -> List<Int> {
+  placings = @placings(@matches)
+  List.filled_by(placings.size, player => player).sorted_by(player => placings[player][0])
+}
 
-      values.map(value => if column < 2 { "{value}" } else { percent(value) }).join(" -> ")
-    })
-
-    if was != now {
-      rows.push((now[0], "{cells[0]} P{player} {cells[1..].join(" ")}"))
+fn comparison(player: Int, was: [Int], now: [Int]) -> Text {
+  cells = List.filled_by(now.size, column => {
+    values: List<Int> = if was[column] == now[column] {
+      [now[column]]
+    } else {
+      [was[column], now[column]]
     }
+
+    values.map(value => if column < 2 { "{value}" } else { percent(value) }).join(" -> ")
+  })
+
+  "{cells[0]} P{player} {cells[1..].join(" ")}"
+}
+
+fn Model.changed_standings(self) -> List<Text> {
+  was = @placings(@matches.map(each => Match { ..each, score: each.first_score }))
+  now = @placings(@matches)
+  changed = @best_first().filter(player => was[player] != now[player])
+  changed.map(player => comparison(player, was[player], now[player]))
+}
+
+fn Model.since_award(self, awarded: Awarded) -> List<Text> {
+  now = @placings(@matches)
+  entered = @best_first().filter(player => player < awarded.placings.size)
+  entered.map(player => comparison(player, awarded.placings[player], now[player]))
+}
+
+fn as_counted(sheet: [Match], id: Int) -> Text {
+  sheet.first_where(each => each.id == id and each.score is not none).map(title_with_score) else "-"
+}
+
+fn Model.counted_differently(self, awarded: Awarded) -> List<Text> {
+  var tables = (awarded.sheet + @matches).map(each => (each.round, each.id)).sorted()
+  tables.dedup()
+  tables.filter_map(((round, id)) => {
+    (then, now) = (as_counted(awarded.sheet, id), as_counted(@matches, id))
+    if then == now { none } else { "{round} {then} {now}" }
+  })
+}
+
+// Returns the rows of Accounts, and the two lines that end the report.
+fn Model.accounts(self) -> (List<Text>, Text) {
+  placings = @placings(@matches)
+  shares = @shares()
+  var rows = List<Text>(), to_players = 0, to_shop = 0
+  for player in @best_first() {
+    amounts = [@awarded?.cents.get(player) else 0, @holds[player], shares[player]]
+    var row = "{placings[player][0]} P{player} {amounts.map(money).join(" ")}"
+    gap = shares[player] - @holds[player]
+    if gap > 0 {
+      row.add(" is owed {money(gap)}")
+      to_players += gap
+    } else if gap < 0 {
+      row.add(" owes {money(-gap)}")
+      to_shop -= gap
+    }
+
+    if amounts.sum() > 0 { rows.push(row) }
   }
 
-  rows.sorted_by(row => row.0).map(row => row.1)
+  ending = """
+    Of {money(@prizes.sum())} in prizes, {money(@prizes.sum() - shares.sum())} is left over.
+    The shop owes {money(to_players)}, and is owed {money(to_shop)}.
+
+    """
+  (rows, ending)
 }
 
 // Returns the rows under each heading that has these words, with one space between their words.
@@ -436,7 +529,7 @@ fn rows_under(printed: Str, words: Str) -> List<Text> {
 
 test "the report agrees with a plain model" (seed: u64) {
   model = careless_tournament(seed)
-  printed = report.write(replay(model.log.join("\n")))
+  printed = "{report.write(replay(model.log.join("\n"))).cut_text(prizes_heading).0}"
 
   expect rows_under(printed, "on these standings") == model.standings_at_draws
   expect rows_under(printed, "Played:") == model.matches.map(played => model.played_row(played))
@@ -468,6 +561,42 @@ test "the report agrees with a plain model" (seed: u64) {
 
   missing = model.matches.count(each => each.score is none)
   expect printed.contains("provisional: there's no result for {missing} match") == (missing > 0)
+}
+
+test "the section on prizes agrees with the model" (seed: u64) {
+  model = careless_tournament(seed)
+  whole_report = report.write(replay(model.log.join("\n")))
+  printed = whole_report.cut_text(prizes_heading).1 else {
+    expect model.prizes.is_empty() and model.awarded is none
+    return
+  }
+
+  expect not model.prizes.is_empty() or model.awarded is not none
+  var blocks = List<Text>()
+  if model.awarded is some(awarded) {
+    blocks.push("As awarded at line {awarded.line} -> now:")
+    expect rows_under(printed, "As awarded") == model.since_award(awarded)
+
+    recounts = model.counted_differently(awarded)
+    if not recounts.is_empty() {
+      blocks.push("Counted differently since:")
+      expect rows_under(printed, "Counted differently")[1..] == recounts
+    }
+  }
+
+  (accounts, ending) = model.accounts()
+  if not accounts.is_empty() { blocks.push("Accounts:") }
+  expect rows_under(printed, "Accounts:") == accounts
+  expect printed.ends_with(ending)
+  expect printed.lines().filter(line => line.ends_with(":")).map(line => "{line}") == blocks
+}
+
+test "prizes and payments change no other section" (seed: u64) {
+  log = careless_tournament(seed).log
+  keywords = ["prizes", "award", "pay", "reclaim"]
+  without = log.map(line => if keywords.has(line.cut(' ').0) { "# {line}" } else { "{line}" })
+  expect report.write(replay(log.join("\n"))).cut_text(prizes_heading).0
+    == report.write(replay(without.join("\n")))
 }
 
 test "listing a round's tables again changes no points, and no scored match's mark" (seed: u64) {
