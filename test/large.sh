@@ -27,3 +27,22 @@ later_matches=$((players / 2 * (rounds - 1)))
 test "$(grep -c AFFECTED report)" -eq $later_matches
 test "$(grep -c 'round 1 score was wrong' report)" -eq $later_matches
 test "$(grep -c 'had 3 points too' report)" -eq $((later_matches * 2))
+
+# Now there's a prize for every place. They're awarded just before round 1 is put right, and then
+# every player is paid a little, and has some of it reclaimed.
+awk -v players=$players '
+  /^reverse/ && !awarded++ {
+    printf "prizes"
+    for (p = 0; p < players; p++) printf " 1000000"
+    print "\naward"
+  }
+  { print }
+  END { for (p = 0; p < players; p++) print "pay 0.03 P" p "\nreclaim 0.02 P" p }
+' log > prize_log
+
+"$PROGRAM" prize_log > prize_report
+
+test "$(grep -cE '^ +1  P[0-9]+ .-. P[0-9]+ +P[0-9]+ .-. P' prize_report)" -eq $((players / 2))
+test "$(grep -c '1000000.00  1000000.01  1000000.00  owes 0.01$' prize_report)" -eq $players
+test "$(tail -n 2 prize_report)" = "Of 2000000000.00 in prizes, 0.00 is left over.
+The shop owes 0.00, and is owed 20.00."
