@@ -1,8 +1,8 @@
 // What each player is due in prizes, beside what they hold.
 import ./money { Money }
 import ./pairing { PlayerId }
-import ./sharing { share_out }
-import ./standings { Standing }
+import ./sharing { cents_in, share_for, share_out }
+import ./standings { Standing, is_numbered }
 import ./tournament { Tournament }
 
 pub data Account { player: PlayerId, place: Int, awarded: Money, holds: Money, due: Money }
@@ -12,6 +12,28 @@ pub data Settlement { accounts: List<Account>, left_over: Money }
 
 // Shares the last prize list out on these standings.
 pub fn settle(tournament: Tournament, standings: [Standing]) -> Settlement {
+  proved require is_numbered(standings)
+  spec places = standings.map(standing => standing.place)
+  claim result.accounts.size == standings.size
+  claim every at, account in result.accounts {
+    (account.player, account.place) == (standings[at].player, standings[at].place)
+      and account.awarded == tournament.awarded_to(account.player)
+      and account.holds == tournament.held_by(account.player)
+      and account.due.units == share_for(tournament.prizes, places, account.place)
+  }
+
+  // The amounts due and what's left over add up to the list, and none of them is negative.
+  claim result.accounts.sum(account => account.due.units) + result.left_over.units
+    == cents_in(tournament.prizes)
+  claim result.left_over >= 0 and every account in result.accounts { account.due >= 0 }
+
+  // Players who share a place are due the same.
+  claim every a in result.accounts {
+    every b in result.accounts {
+      if a.place == b.place { a.due == b.due }
+    }
+  }
+
   shares = share_out(tournament.prizes, standings.map(standing => standing.place))
   accounts = List.filled_by(standings.size, at => Account {
     player: standings[at].player,

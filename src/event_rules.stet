@@ -37,7 +37,7 @@ spec fn Tournament.allows(self, event: Event) -> Bool {
     :award => @rounds.size > 0 and @award is none
     :pay(_, name) => @award is not none and @player_named(name) is not none
     :reclaim(amount, name) =>
-      @award is not none and @player_named(name) is some(id) and amount <= @held_by(id)
+      @award is not none and @player_named(name) is some(id) and amount.units <= @cents_held_by(id)
   }
 }
 
@@ -218,6 +218,10 @@ spec fn changes_only_round(was: Tournament, now: Tournament, changed: Int) -> Bo
 spec fn changes_only_holding(was: Tournament, now: Tournament, name: Str, cents: Int) -> Bool {
   paid = was.player_named(name) else return false
   every player: PlayerId {
-    now.held_by(player).units == was.held_by(player).units + if player == paid { cents } else { 0 }
+    now.cents_held_by(player) == was.cents_held_by(player) + if player == paid { cents } else { 0 }
   }
+}
+
+spec fn Tournament.cents_held_by(self, player: PlayerId) -> Int {
+  (@award?.given_to(player).units else 0) + (@net_paid.get(player)?.units else 0)
 }

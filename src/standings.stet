@@ -6,6 +6,7 @@ import ./pairing { DrawId, Outcome, PlayerId, View }
 import ./round { Round, has_same_matches, keeps_past_scores }
 import ./score { Score, points_for_tie, points_for_win }
 import ./scorecard { Scorecard, are_cards_of, outcomes_of, pairings_of, points_in, scorecards }
+import ./sharing { are_places }
 import ./tournament { Tournament, keeps_past }
 
 // These are in the order in which they apply.
@@ -37,6 +38,7 @@ pub fn Standing.tiebreak(self, tiebreak: Tiebreak) -> Fraction? {
 pub fn final_standings(tournament: Tournament, cards: [Scorecard]) -> List<Standing> {
   proved require are_cards_of(cards, tournament)
   claim has_each_player_once(result, tournament.players.size) and is_placed_in_order(result)
+  claim is_numbered(result)
 
   // Each surviving match counts once, at its last score.
   claim every standing in result {
@@ -108,7 +110,7 @@ spec fn outcomes_in(rounds: [Round], player: PlayerId, view: View) -> [Outcome] 
 pub fn rank(cards: [Scorecard], view: View) -> List<Standing> {
   claim has_each_player_once(result, cards.size)
   claim every standing in result { standing.points == cards[standing.player].points(view) }
-  claim is_placed_in_order(result)
+  claim is_placed_in_order(result) and is_numbered(result)
 
   // Nobody is placed below, or level with, a player who has fewer points.
   claim every a in result {
@@ -124,7 +126,7 @@ pub fn rank(cards: [Scorecard], view: View) -> List<Standing> {
 fn rank_outcomes(outcomes: [List<Outcome>]) -> List<Standing> {
   claim has_each_player_once(result, outcomes.size)
   claim every standing in result { standing.points == total_points(outcomes[standing.player]) }
-  claim is_placed_in_order(result)
+  claim is_placed_in_order(result) and is_numbered(result)
 
   rates = outcomes.map(each => win_rates(each))
   var standings = List.filled_by(outcomes.size, player => Standing {
@@ -158,10 +160,11 @@ fn assign_places(edit standings: [Standing]) {
     identical(standings[at], Standing { ..was, place: standings[at].place })
   }
 
-  claim is_placed_in_order(standings)
+  claim is_placed_in_order(standings) and is_numbered(standings)
 
   for at in 0..standings.size {
     invariant every done in 0..at { is_place_of(old standings, done, standings[done].place) }
+    invariant is_numbered(standings[..at])
 
     proof can_be_sorted(old standings)
     is_level = at > 0 and not is_ahead(standings[at - 1], standings[at])
@@ -177,6 +180,10 @@ spec fn has_each_player_once(standings: [Standing], players: Int) -> Bool {
 
 spec fn is_placed_in_order(standings: [Standing]) -> Bool {
   every at, standing in standings { is_place_of(standings, at, standing.place) }
+}
+
+pub spec fn is_numbered(standings: [Standing]) -> Bool {
+  are_places(standings.map(standing => standing.place))
 }
 
 // Whoever is in place n is outranked by the first n - 1 players of the list, and by nobody else.

@@ -51,6 +51,8 @@ pub type Tournament {
 pub fn Tournament.awarded_to(self, player: PlayerId) -> Money { @award?.given_to(player) else 0 }
 
 pub fn Tournament.held_by(self, player: PlayerId) -> Money {
+  claim result.units == @cents_held_by(player)
+
   @awarded_to(player) + (@net_paid.get(player) else 0)
 }
 
@@ -274,12 +276,16 @@ fn Tournament.hand_out_prizes(edit self, line: Int) {
 }
 
 fn Tournament.pay(edit self, amount: Amount, name: Str) {
+  claim if succeeds { changes_only_holding(old self, self, name, amount.units) }
+
   if @award is none { fail Refusal.not_awarded }
   player = @id_of(name)
   @net_paid.get_or_insert(player, 0) += amount
 }
 
 fn Tournament.reclaim(edit self, amount: Amount, name: Str) {
+  claim if succeeds { changes_only_holding(old self, self, name, -amount.units) }
+
   if @award is none { fail Refusal.not_awarded }
   player = @id_of(name)
   if amount > @held_by(player) { fail Refusal.holds_less(name, @held_by(player)) }

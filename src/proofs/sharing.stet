@@ -1,0 +1,23 @@
+part of sharing
+
+// Once a run of equal places has ended, that place never comes again.
+proof fn run_has_all_sharers(places: [Int], start: Int, end: Int) {
+  require are_places(places), 0 <= start < end <= places.size
+  require every at in start..end { places[at] == start + 1 }
+  require end == places.size or places[end] != start + 1
+  claim places.count(place => place == start + 1) == end - start
+
+  places_rise(places)
+  prove places[..start].count(place => place == start + 1) == 0
+  prove places[start..end].count(place => place == start + 1) == end - start
+  prove places[end..].count(place => place == start + 1) == 0
+}
+
+proof fn places_rise(places: [Int]) {
+  require are_places(places)
+  claim every at, place in places {
+    1 <= place <= at + 1 and every before in 0..at { places[before] <= place }
+  }
+
+  if places.size > 0 { places_rise(places[..places.size - 1]) }
+}
