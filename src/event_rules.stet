@@ -76,7 +76,7 @@ spec fn is_applied(was: Tournament, now: Tournament, line: Int, event: Event) ->
     :seat(player, opponent) => is_seated(was, now, player, opponent)
     :score(entered) => is_scored(was, now, line, entered)
     :prizes(amounts) => now.prizes == amounts
-    :award => now.award is some(award) and award.line == line
+    :award => is_awarded(was, now, line)
     :pay(amount, name) => changes_only_holding(was, now, name, amount.units)
     :reclaim(amount, name) => changes_only_holding(was, now, name, -amount.units)
   }
@@ -213,6 +213,14 @@ spec fn changes_only_round(was: Tournament, now: Tournament, changed: Int) -> Bo
   now.rounds.size == was.rounds.size
     and 0 <= changed < was.rounds.size
     and every at, round in was.rounds { at == changed or now.rounds[at] == round }
+}
+
+// The award goes by the rounds and the list as they are, and players then hold what it gave them.
+spec fn is_awarded(was: Tournament, now: Tournament, line: Int) -> Bool {
+  award = now.award else return false
+  award.line == line
+    and award.goes_by(was.rounds, was.prizes)
+    and every player: PlayerId { now.cents_held_by(player) == award.given_to(player).units }
 }
 
 spec fn changes_only_holding(was: Tournament, now: Tournament, name: Str, cents: Int) -> Bool {

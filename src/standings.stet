@@ -48,6 +48,12 @@ pub fn final_standings(tournament: Tournament, cards: [Scorecard]) -> List<Stand
   rank(cards, :final)
 }
 
+// The final standings go by the tables and the number of players alone, so prizes can't reach them.
+pub proof fn only_play_decides_standings(a: Tournament, b: Tournament) {
+  require identical(a.rounds, b.rounds), a.players.size == b.players.size
+  claim identical(final_standings(a, scorecards(a)), final_standings(b, scorecards(b)))
+}
+
 // Ranks the players who had entered by a draw, on the earlier rounds' scores as they stood then.
 pub fn rank_at_draw(tournament: Tournament, cards: [Scorecard], id: DrawId) -> List<Standing> {
   proved require are_cards_of(cards, tournament) and id < tournament.draws.size

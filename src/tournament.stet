@@ -9,6 +9,8 @@ import ./round {
   Round, has_same_matches, is_all_scrapped, is_between, is_table_listed, keeps_past_scores,
 }
 import ./score { Score }
+import ./scorecard { scorecards }
+import ./standings { final_standings, only_play_decides_standings }
 
 pub data Player { name: Name, is_withdrawn: Bool = false }
 
@@ -47,6 +49,10 @@ pub type Tournament {
   claim every round in @rounds { round.is_drawn_before(@draws.size) }
   // Tables only ever go to the latest draw.
   claim if @open_draw is some(draw) { draw == @draws.size - 1 and @rounds.size > 0 }
+  // Money only changes hands after the award, and nobody holds less than nothing.
+  claim every player, paid in @net_paid {
+    @award is some(award) and award.given_to(player).units + paid.units >= 0
+  }
 
 pub fn Tournament.awarded_to(self, player: PlayerId) -> Money { @award?.given_to(player) else 0 }
 
@@ -122,8 +128,9 @@ pub fn replay(log: [u8]) -> Tournament {
       }
     }
 
-    // This holds the whole loop to rule 4, and not just `apply`.
+    // This holds the whole loop to rules 4 and 10, and not just `apply`.
     prove keeps_past(before, tournament)
+    prove before.award is none or identical(tournament.award, before.award)
   }
 
   tournament
@@ -158,6 +165,20 @@ fn Tournament.apply(edit self, line: Int, event: Event) {
   // Nor can the rest of that draw take it away, or any other table that the draw has listed.
   claim if succeeds and event is :seat(_, _) { keeps_listed_tables(old self, self) }
 
+  // An award goes by the final places that the log would give if it ended here.
+  claim if succeeds and event is :award {
+    @award is some(award)
+      and identical(award.standings, final_standings(old self, scorecards(old self)))
+  }
+
+  // No other line makes an award, and no line at all changes one.
+  claim if event is not :award or old @award is not none { identical(@award, old @award) }
+
+  // Prizes and payments leave alone all that points and places are worked out from.
+  claim if event is :prizes(_) | :award | :pay(_, _) | :reclaim(_, _) {
+    identical(@players, old @players) and identical(@rounds, old @rounds)
+  }
+
   // A line is refused only for a reason, and otherwise does what it says.
   claim succeeds == (old self).allows(event)
   claim if succeeds { is_applied(old self, self, line, event) }
@@ -168,8 +189,10 @@ fn Tournament.apply(edit self, line: Int, event: Event) {
   claim if event is :draw(_, _) | :seat(_, _) | :score(_) { @players == old @players }
   claim if event is not :draw(_, _) { @draws == old @draws }
   claim if event is not :prizes(_) { @prizes == old @prizes }
+  claim if event is not :pay(_, _) | :reclaim(_, _) { @net_paid == old @net_paid }
 
   if event is not :seat(_, _) { @open_draw = none }
+  proof only_play_decides_standings(old self, self)
   match event {
     :enter(name) => @enter(name)
     :withdraw(name) => @withdraw(name)
@@ -270,6 +293,8 @@ fn changed_score(pairing: Pairing, player: PlayerId, change: ScoreChange) -> Sco
 }
 
 fn Tournament.hand_out_prizes(edit self, line: Int) {
+  claim if succeeds { is_awarded(old self, self, line) }
+
   if @rounds.is_empty() { fail Refusal.not_paired(1) }
   if @award is some(earlier) { fail Refusal.already_awarded(earlier.line) }
   @award = Award(self, line)
