@@ -128,8 +128,10 @@ pub fn replay(log: [u8]) -> Tournament {
       }
     }
 
-    // This holds the whole loop to rules 4 and 10, and not just `apply`.
+    // This holds the whole loop to rule 4, and not just `apply`.
     prove keeps_past(before, tournament)
+
+    // And this holds it to rule 10.
     prove before.award is none or identical(tournament.award, before.award)
   }
 

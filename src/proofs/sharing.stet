@@ -8,9 +8,6 @@ proof fn run_has_all_sharers(places: [Int], start: Int, end: Int) {
   claim places.count(place => place == start + 1) == end - start
 
   places_rise(places)
-  prove places[..start].count(place => place == start + 1) == 0
-  prove places[start..end].count(place => place == start + 1) == end - start
-  prove places[end..].count(place => place == start + 1) == 0
 }
 
 proof fn places_rise(places: [Int]) {
