@@ -2,7 +2,8 @@
 
 Replays a card tournament's scorekeeping log. It shows the rounds that were really played, the
 standings that were known at each draw, the matches that each wrong score affected, who was drawn
-from the wrong points group, the tiebreaks that changed, and the final places.
+from the wrong points group, the tiebreaks that changed, the final places, and who is owed what in
+prizes.
 
     stet build -o tmp/wrong-score
     tmp/wrong-score examples/friday.txt
@@ -35,6 +36,10 @@ Write one event on each line, in the order that the scorekeeper recorded them.
 | `correct 1 Ann Lee 2-0 Bo` | The score is replaced. |
 | `reverse 1 Ann Lee vs Bo` | The score is turned the other way round. |
 | `retract 1 Ann Lee vs Bo` | The score is taken back, and the match has none until its next `result`. |
+| `prizes 60 30 12.50` | The prizes for places 1, 2, 3 and so on, in place of any earlier list. Further places get 0. |
+| `award` | The list in force is handed out, on the final places that the log would give if it ended here. It can come once, after the first `pair`, and play can go on. |
+| `pay 10 Ann Lee` | After the award, a player is given more, even if it's too much. |
+| `reclaim 10 Ann Lee` | After the award, some is taken back, up to all that the player holds. |
 
 A surviving match **stands** if it has a score at a `pair` or `amend` line, and that draw seats its
 two players together again. It keeps its score, and is still judged by the draw that first paired
@@ -43,7 +48,8 @@ before the draw.
 
 Either player may be named first, and case doesn't matter. A line whose first word begins with `#`
 is a comment. Anywhere else, only a `#` that's a word by itself starts one, so `Sam #1` and `Sam #2`
-are two players. A name can't have the word `vs` or a score in it.
+are two players. A name can't have the word `vs` or a score in it. An amount is digits,
+optionally with a point and one or two more, from 0 to 1000000.
 
 ## Reading the report
 A win is worth 3 points and a tied match 1. A bye is a 2-0 win with no opponent. Players on the same
@@ -63,6 +69,16 @@ too many" is that score's share alone, and a total that was wrong is under Wrong
 
 Final places ends with a list of the scores that don't count because their matches were scrapped, if
 there are any, each with the line of the draw that scrapped it.
+
+If the log has `prizes` or `award`, the report ends with **Prizes**. After an award, that compares
+the standings then with the final ones, and lists the matches and byes that have counted differently
+since, with a `-` where one didn't count. Its accounts show what each player was **awarded**, what
+they **hold** after payments and reclaims, what they're **due** on the final places and the last
+prize list, and so what they owe or are owed.
+
+Players who share a place pool the prizes of the places that they cover, so three in 2nd pool the
+2nd, 3rd and 4th. Each gets the same, rounded down to 0.01. The odd cents, and the prizes for places
+that nobody reached, are **left over**.
 
 [NOTES.md](NOTES.md) has the finer rules.
 
@@ -96,20 +112,34 @@ of the rules in [NOTES.md](NOTES.md).
    in 3 and 5. That two whole reports agree on them, with and without such a draw, is only tested.
 8. Every match that ends with a score either survives, and so counts as in 5, or is in the list of
    scrapped scores. That list has nothing else.
+9. Each player is due an equal share, rounded down to 0.01, of the last list's prizes for the places
+   that their place covers. The amounts due and what's left over add up to that list exactly, and
+   none of them is negative.
+10. An award goes by the final places and the prize list as they stood at its line, and gives each
+    player their share, as in 9. No later line changes those standings, or what it gave anyone. A
+    player holds that, plus what they were paid, less what was reclaimed, and never less than 0.
+11. `prizes`, `award`, `pay` and `reclaim` change no player, match or score, and the final places go
+    by those alone. That the other sections are the same with and without them is only tested.
 
 A player is in the wrong points group exactly when their points from earlier rounds were different
 at the draw than at the end. There's always a reason, and the reasons are just the miscounted
 matches, each rightly called a wrong score, a late result or a retracted score.
 
+A match or a bye is listed as counted differently exactly when the score that it counted for at the
+award, if any, isn't the one that it counts for at the end.
+
 The proofs don't say that the program finishes without a crash. That's only tested, as are these:
 
-- Which event a line's text stands for, or that it's blank or a comment, and which spellings are the
-  same name.
+- Which event a line's text stands for, or that it's blank or a comment, which amount a word stands
+  for, and which spellings are the same name.
 - The values of OMW%, GW% and OGW%. The proofs rank by them, whatever they are.
-- That a score's affected matches, and the scrapped scores, are listed once each and in order.
+- That a score's affected matches, the scrapped scores, and the tables that counted differently are
+  listed once each and in order.
 - The printed report: that it shows the proved values under the right names and headings, and all
   that it works out itself, which is the remarks, a score's history, who was left out, the changed
   places and tiebreaks, and whether the places are provisional.
+- The rest of Prizes: that the accounts are settled on the final places, the comparison with the
+  award's standings, who has a row under Accounts, what each owes or is owed, and the shop's totals.
 
 The tests compare the report with a separate plain model on generated tournaments, and run the built
 program on 2,000 players and 15 rounds, which takes about a second, or a few if every score was
