@@ -10,7 +10,7 @@ None.
    match was paired.
 4. The standings at a draw show what was known then. Nothing that's logged later changes them.
 5. Final places count each surviving match once, at its last score, and nobody is placed below a
-   player who has fewer points.
+   player who has fewer points. A disqualified player is listed last, but isn't placed.
 6. A log that can't be replayed is refused, with the line at fault. No line is silently skipped.
 7. Listing a scored match again in the next draw of its round never changes anyone's points, or
    whether that match is affected.
@@ -20,6 +20,9 @@ None.
 10. Nothing that's logged after the award changes the standings that it went by, or what it gave
     anyone.
 11. Prizes and payments never change anyone's points or place.
+12. A disqualified player has no final place and is due no prize, and the other places leave no gap
+    for them.
+13. Disqualifying someone never changes anyone's points or tiebreaks.
 
 ## Other rules
 - A match's last score is taken as the true one. If a correction is undone, it was the mistake.
@@ -27,7 +30,8 @@ None.
 - Only the matches of a wrong score's own players are marked, though it may have moved other tables.
 - A late result never marks a match, and never clears a mark by making up for a wrong score.
 - Changed places and tiebreaks are measured from the scores as first entered. So a right score that
-  was changed and then restored shows no change there.
+  was changed and then restored shows no change there. Whoever is disqualified by the end has no
+  place on either side, so they have a row only if their points or tiebreaks changed.
 - A match with no score counts for nothing, in points or in tiebreaks, and the final places are then
   called provisional.
 - If a player's wrong scores cancel out at a draw, they don't affect that player's match.
@@ -48,12 +52,16 @@ None.
 - Tiebreaks are compared exactly, so two that print alike can differ. A missing one ranks last.
 - A match with as many games won as lost, even 0-0, is tied. There's no double loss.
 - Rounds are paired in order from 1, and only the latest can be paired again or amended.
-- A draw that seats someone twice is refused. One that seats a withdrawn player, or leaves out an
-  active one, is accepted as what happened, and the report points it out unless a later draw mends
-  it. Only a seat mends being left out, even if the player has withdrawn since. Nobody gets a bye or
-  a forfeit that isn't in the log.
+- A draw that seats someone twice is refused. One that seats a withdrawn or disqualified player, or
+  leaves out an active one, is accepted as what happened, and the report points it out unless a
+  later draw mends it. Only a seat mends being left out, even if the player has withdrawn or been
+  disqualified since. Nobody gets a bye or a forfeit that isn't in the log.
 - Repeating the score that's in force changes nothing. A second `result` with another score is
   refused, and so is changing a score that isn't there, or entering or withdrawing twice in a row.
+- A disqualification doesn't reach back. The player keeps their place in the standings of earlier
+  draws and of an earlier award, and owes what they still hold. A match that was paired before it
+  gets no remark, even if it stands through a later draw.
+- A player who withdrew and was then disqualified is only called disqualified from there on.
 - An award isn't a draw, so it marks no match and makes no result late.
 - A prize list that comes after the award changes what's due, and not what was awarded. With no
   award, nobody holds anything, so all that's due is owed.
