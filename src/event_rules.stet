@@ -26,8 +26,9 @@ spec fn is_as_last_left(tournament: Tournament) -> Bool {
 
 spec fn Tournament.allows(self, event: Event) -> Bool {
   match event {
-    :enter(name) => not @is_playing(name)
-    :withdraw(name) => @is_playing(name)
+    :enter(name) => @status_of(name) is none | some(:withdrawn)
+    :withdraw(name) => @status_of(name) is some(:active)
+    :disqualify(name) => @status_of(name) is some(:active | :withdrawn)
     :draw(kind, round) => round == @rounds.size or kind is :full and round == @rounds.size + 1
     :seat(name, none) => @can_seat(name)
     :seat(name, some(other)) =>
@@ -41,8 +42,9 @@ spec fn Tournament.allows(self, event: Event) -> Bool {
   }
 }
 
-spec fn Tournament.is_playing(self, name: Str) -> Bool {
-  @player_named(name) is some(id) and not @players[id].is_withdrawn
+// This is none for someone who never entered.
+spec fn Tournament.status_of(self, name: Str) -> Status? {
+  @players[try @player_named(name)].status
 }
 
 // A draw's tables are being listed, and it hasn't seated this player yet.
@@ -70,8 +72,9 @@ spec fn Tournament.can_score(self, entered: ScoreLine) -> Bool {
 
 spec fn is_applied(was: Tournament, now: Tournament, line: Int, event: Event) -> Bool {
   match event {
-    :enter(name) => now.is_playing(name) and changes_only_player(was, now, name)
-    :withdraw(name) => not now.is_playing(name) and changes_only_player(was, now, name)
+    :enter(name) => changes_only_player(was, now, name, :active)
+    :withdraw(name) => changes_only_player(was, now, name, :withdrawn)
+    :disqualify(name) => changes_only_player(was, now, name, :disqualified)
     :draw(kind, round) => is_drawn(was, now, line, kind, round)
     :seat(player, opponent) => is_seated(was, now, player, opponent)
     :score(entered) => is_scored(was, now, line, entered)
@@ -83,10 +86,11 @@ spec fn is_applied(was: Tournament, now: Tournament, line: Int, event: Event) ->
 }
 
 // A player who comes back keeps their number, and so their results. A new one gets the next.
-spec fn changes_only_player(was: Tournament, now: Tournament, name: Str) -> Bool {
+spec fn changes_only_player(was: Tournament, now: Tournament, name: Str, status: Status) -> Bool {
   id = now.player_named(name) else return false
   id == (was.player_named(name) else was.players.size)
     and now.players.size == max(was.players.size, id + 1)
+    and now.players[id].status == status
     and every other, player in was.players { other == id or now.players[other] == player }
 }
 

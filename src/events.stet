@@ -30,6 +30,7 @@ pub data ScoreLine { round: RoundNumber, player: Name, opponent: Name, change: S
 pub type Event =
   | enter(Name)
   | withdraw(Name)
+  | disqualify(Name)
   | draw(kind: DrawKind, round: RoundNumber)
   | seat(player: Name, opponent: Name?)  // A bye has no opponent.
   | score(ScoreLine)
@@ -42,7 +43,7 @@ pub table SyntaxError | message: Str {
   not_utf8            | "the line isn't UTF-8"
   inner_line_break    | "expected each line to end with LF or CR LF, but found another line break"
   control_character   | "the line has a control character"
-  unknown_event       | "expected enter, withdraw, pair, amend, match, bye, result, correct, reverse, retract, prizes, award, pay or reclaim"
+  unknown_event       | "expected enter, withdraw, disqualify, pair, amend, match, bye, result, correct, reverse, retract, prizes, award, pay or reclaim"
   missing_name        | "expected a player's name"
   bad_name            | "a name can't have the word vs or a score in it"
   bad_round           | "expected a round's number, counting from 1"
@@ -72,6 +73,7 @@ pub fn parse(line: [u8]) -> Event? {
   match keyword.lower_ascii() {
     "enter" => :enter(parse_name(rest))
     "withdraw" => :withdraw(parse_name(rest))
+    "disqualify" => :disqualify(parse_name(rest))
     "pair" => :draw(:full, parse_round(rest))
     "amend" => :draw(:amendment, parse_round(rest))
     "bye" => :seat(parse_name(rest), none)

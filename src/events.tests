@@ -5,6 +5,7 @@ fn ann_and_bo(round: Int, change: ScoreChange) -> Event {
 test "reads each kind of event" {
   expect parse("enter Ann Lee") == :enter("Ann Lee")
   expect parse("withdraw Bo") == :withdraw("Bo")
+  expect parse("disqualify Ann Lee") == :disqualify("Ann Lee")
   expect parse("pair 2") == :draw(:full, 2)
   expect parse("amend 12") == :draw(:amendment, 12)
   expect parse("match Ann Lee vs Bo") == :seat("Ann Lee", "Bo")
@@ -46,6 +47,7 @@ test "every word of a name is kept, in every event, up to a # that stands alone"
   events: List<(Text, Event)> = [
     ("enter {name}", :enter(name)),
     ("withdraw {name}", :withdraw(name)),
+    ("disqualify {name}", :disqualify(name)),
     ("bye {name}", :seat(name, none)),
     ("match {name} vs {name}", :seat(name, name)),
     ("result 1 {name} 2-0 {name}", :score(ScoreLine { ..line, change: :result(win) })),
@@ -80,6 +82,7 @@ test "says what's wrong with a line" {
   expect parse("enter \u{1b}[31mAnn") fails :control_character
   expect parse("entre Ann") fails :unknown_event
   expect parse(each("enter", "bye # Ann", "match Ann vs", "result 1 2-0 Bo")) fails :missing_name
+  expect parse(each("disqualify", "disqualify # Ann")) fails :missing_name
   expect parse(each("bye A vs B", "match A vs B vs C", "result 1 A 2-0 2-1 B")) fails :bad_name
   expect parse(
     each("pair", "pair 0", "pair -1", "pair 1 2", "result", "retract A vs B")

@@ -37,7 +37,7 @@ pub fn standings_table(players: [Player], standings: [Standing]) -> Text {
     player = players[standing.player]
     var row: List<Text> = ["{standing.place}", player.name, "{standing.points}"]
     row.append(Tiebreak.all.map(tiebreak => percent(standing.tiebreak(tiebreak))))
-    if player.is_withdrawn { row.push("withdrawn") }
+    if player.status is not :active { row.push(player.status.name) }
     rows.push(row)
   }
 

@@ -11,6 +11,7 @@ import ./tournament { replay }
 //
 //   enter Ann               a player enters, or comes back
 //   withdraw Ann            a player leaves
+//   disqualify Ann          a player is thrown out for good, with no place or prize
 //   pair 1                  a round is drawn, or all of it is drawn again
 //   amend 1                 some of its tables are drawn again
 //   match Ann vs Bo         a match in the draw above

@@ -29,6 +29,7 @@ test "the help describes the log" with scenarios {
   with_tool(() => {
     help = run_command("--help").stdout
     expect help.contains("result 1 Ann 2-1 Bo")
+    expect help.contains("disqualify Ann")
     expect ["prizes 60", "award  ", "pay 10 Ann", "reclaim 10 Ann"].all(line => help.contains(line))
   })
 }

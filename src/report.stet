@@ -83,8 +83,13 @@ fn remarks(tournament: Tournament, pairing: Pairing) -> List<Text> {
     notes.push("paired at line {draw.line}")
   }
 
-  for player in pairing.players() {
-    if draw.roster[player].is_withdrawn { notes.push("{draw.roster[player].name} had withdrawn") }
+  for id in pairing.players() {
+    player = draw.roster[id]
+    match player.status {
+      :active => {}
+      :withdrawn => notes.push("{player.name} had withdrawn")
+      :disqualified => notes.push("{player.name} had been disqualified")
+    }
   }
 
   if pairing.entries is [first, ..] and tournament.draws[first.next_draw - 1].round > draw.round {

@@ -87,6 +87,21 @@ test "points out a player who was paired after withdrawing" {
   expect not report_after("pair 2\nbye Cy\nwithdraw Cy").contains("had withdrawn")
 }
 
+test "points out a player who was paired after being disqualified" {
+  expect report_after("{each("", "withdraw Cy")}\ndisqualify Cy\npair 2\nbye Cy")
+    .contains("  Cy (bye)  Cy had been disqualified\n")
+  expect report_after("withdraw Cy\npair 2\nbye Cy\ndisqualify Cy")
+    .contains("  Cy (bye)  Cy had withdrawn\n")
+  expect report_after("result 1 Ann 2-0 Bo\ndisqualify Bo\namend 1\nmatch Ann vs Bo")
+    .contains("  Ann 2-0 Bo  paired at line 4\n")
+}
+
+test "a draw may leave out a player who was disqualified before it" {
+  expect not report_after("disqualify Cy\npair 2\nmatch Ann vs Bo").contains("Left without")
+  expect report_after("pair 2\nmatch Ann vs Bo\ndisqualify Cy\n{each("", "amend 2")}")
+    .contains("Left without a match or a bye:\n  Cy\n\n")
+}
+
 test "the standings at a draw leave out its own round, and whatever came later" {
   lines = "pair 2\nbye Ann\namend 2\nenter Di\nwithdraw Cy\nresult 1 Ann 2-0 Bo"
   expect report_after(lines).contains("""

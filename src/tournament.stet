@@ -12,7 +12,9 @@ import ./score { Score }
 import ./scorecard { scorecards }
 import ./standings { final_standings, only_play_decides_standings }
 
-pub data Player { name: Name, is_withdrawn: Bool = false }
+pub type Status = active | withdrawn | disqualified
+
+pub data Player { name: Name, status: Status = :active }
 
 pub data Draw {
   line: Int,
@@ -21,9 +23,9 @@ pub data Draw {
   roster: List<Player>,  // These are the players as they were at the draw.
 }
 
-// The player had entered by this draw, and hadn't withdrawn.
+// The player had entered by this draw, and hadn't withdrawn or been disqualified.
 pub fn Draw.has_active(self, player: PlayerId) -> Bool {
-  player < @roster.size and not @roster[player].is_withdrawn
+  player < @roster.size and @roster[player].status is :active
 }
 
 pub type Tournament {
@@ -66,6 +68,7 @@ type Refusal =
   | not_entered(Name)
   | already_entered(Name)
   | already_withdrawn(Name)
+  | disqualified(Name)
   | not_paired(round: Int)
   | round_is_over(round: Int)
   | no_open_draw
@@ -82,6 +85,7 @@ fn Refusal.message(self) -> Text {
     :not_entered(name) => "{name} hasn't entered"
     :already_entered(name) => "{name} has already entered"
     :already_withdrawn(name) => "{name} has already withdrawn"
+    :disqualified(name) => "{name} has been disqualified"
     :not_paired(round) => "round {round} hasn't been paired yet"
     :round_is_over(round) => "round {round} can't be paired again after a later round"
     :no_open_draw => "matches and byes have to come straight after a pair or amend line"
@@ -139,8 +143,9 @@ pub fn replay(log: [u8]) -> Tournament {
 }
 
 fn Tournament.apply(edit self, line: Int, event: Event) {
-  // Only a draw and its tables decide who played whom. No score or withdrawal ever changes that.
-  claim if event is :score(_) | :enter(_) | :withdraw(_) {
+  // Only a draw and its tables decide who played whom. No score, and no change to a player, ever
+  // changes that.
+  claim if event is :score(_) | :enter(_) | :withdraw(_) | :disqualify(_) {
     @rounds.size == old @rounds.size
       and every at in 0..@rounds.size { has_same_matches(@rounds[at], (old @rounds)[at]) }
   }
@@ -198,6 +203,7 @@ fn Tournament.apply(edit self, line: Int, event: Event) {
   match event {
     :enter(name) => @enter(name)
     :withdraw(name) => @withdraw(name)
+    :disqualify(name) => @disqualify(name)
     :draw(kind, round) => @start_draw(line, kind, round)
     :seat(player, opponent) => @seat(player, opponent)
     :score(score_line) => @change_score(line, score_line)
@@ -216,8 +222,11 @@ fn Tournament.id_of(self, name: Str) -> PlayerId {
 fn Tournament.enter(edit self, name: Str) {
   key = name_key(name)
   if @ids.get(key) is some(id) {
-    if not @players[id].is_withdrawn { fail Refusal.already_entered(name) }
-    @players[id].is_withdrawn = false
+    match @players[id].status {
+      :active => fail Refusal.already_entered(name)
+      :withdrawn => @players[id].status = :active
+      :disqualified => fail Refusal.disqualified(name)
+    }
   } else {
     @ids[key] = @players.size
     @players.push(Player { name })
@@ -226,8 +235,17 @@ fn Tournament.enter(edit self, name: Str) {
 
 fn Tournament.withdraw(edit self, name: Str) {
   id = @id_of(name)
-  if @players[id].is_withdrawn { fail Refusal.already_withdrawn(name) }
-  @players[id].is_withdrawn = true
+  match @players[id].status {
+    :active => @players[id].status = :withdrawn
+    :withdrawn => fail Refusal.already_withdrawn(name)
+    :disqualified => fail Refusal.disqualified(name)
+  }
+}
+
+fn Tournament.disqualify(edit self, name: Str) {
+  id = @id_of(name)
+  if @players[id].status is :disqualified { fail Refusal.disqualified(name) }
+  @players[id].status = :disqualified
 }
 
 fn Tournament.start_draw(edit self, line: Int, kind: DrawKind, round: RoundNumber) {

@@ -81,13 +81,13 @@ test "a late slip for a scrapped match doesn't bring it back" {
 
 test "each draw remembers who had entered and who had withdrawn" {
   draws = after_first_draw("withdraw Bo\npair 2\nenter Bo\nenter Flo\npair 3").draws
-  expect draws.map(draw => (draw.roster.size, draw.roster[1].is_withdrawn))
-    == [(5, false), (5, true), (6, false)]
+  expect draws.map(draw => (draw.roster.size, draw.roster[1].status))
+    == [(5, :active), (5, :withdrawn), (6, :active)]
 }
 
 test "a name is the same in any case, and however its accents were typed" {
   expect after_first_draw("withdraw e\u{301}D").players[4]
-    == Player { name: "Éd", is_withdrawn: true }
+    == Player { name: "Éd", status: :withdrawn }
 }
 
 test "a zero-width space can't give a player a second seat in a round" {
@@ -106,7 +106,7 @@ test "no invisible character makes a new player, wherever it is in a name" {
     name = spelling.replace("_", "{char}")
     expect replay("enter Ann Lee\nwithdraw Ann Lee\nenter {name}").players
       == [Player { name: "Ann Lee" }]
-    expect replay("enter {name}\nwithdraw Ann Lee").players == [Player { name, is_withdrawn: true }]
+    expect replay("enter {name}\nwithdraw Ann Lee").players == [Player { name, status: :withdrawn }]
     expect replay("enter {char} {char}") fails BadLine { message: "expected a player's name", .. }
   }
 }
@@ -184,4 +184,23 @@ test "all that a player holds can be reclaimed, and no more" {
 test "each event about prizes ends a draw's list of tables" {
   ending = each("pair 2\nprizes 5", "pair 2\naward", "award\npair 2\n{each("pay", "reclaim")} 0 Bo")
   expect refusal("{ending}\nbye Ann").ends_with("have to come straight after a pair or amend line")
+}
+
+test "anyone who has entered can be disqualified, and that's final" {
+  earlier = each("", "withdraw Bo")
+  expect after_first_draw("{earlier}\ndisqualify BO").players[1]
+    == Player { name: "Bo", status: :disqualified }
+  expect refusal("{earlier}\ndisqualify Bo\n{each("enter", "withdraw", "disqualify")} bo")
+    == "12: bo has been disqualified"
+  expect refusal("disqualify Zed") == "10: Zed hasn't entered"
+}
+
+test "a disqualification ends a draw's list of tables" {
+  expect refusal("pair 2\ndisqualify Bo\nbye Ann")
+    == "12: matches and byes have to come straight after a pair or amend line"
+}
+
+test "a disqualified player's match survives, with no forfeit, and can still be scored" {
+  expect survivors("disqualify Bo") == survivors("") and scores_of_ann("disqualify Bo").is_empty()
+  expect scores_of_ann("disqualify Bo\nresult 1 Bo 2-1 Ann\nreverse 1 Ann vs Bo") == ["1-2", "2-1"]
 }
