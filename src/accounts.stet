@@ -5,7 +5,7 @@ import ./sharing { cents_in, share_for, share_out }
 import ./standings { Standing, is_numbered }
 import ./tournament { Tournament }
 
-pub data Account { player: PlayerId, place: Int, awarded: Money, holds: Money, due: Money }
+pub data Account { player: PlayerId, place: Int?, awarded: Money, holds: Money, due: Money }
 
 // Every player has an account, in the order of the standings.
 pub data Settlement { accounts: List<Account>, left_over: Money }

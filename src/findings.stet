@@ -88,11 +88,12 @@ fn reasons(players: [Player], group: PointsGroup) -> List<Text> {
 }
 
 // Compares the final standings with those that the same matches would have given if nobody had
-// corrected a score.
+// corrected a score. The same players are disqualified on both sides.
 pub fn changed_standings(tournament: Tournament, cards: [Scorecard]) -> Text {
-  uncorrected = rank(cards, :first_entered).sorted_by(standing => standing.player)
+  uncorrected =
+    rank(tournament.players, cards, :first_entered).sorted_by(standing => standing.player)
   var rows: List<List<Text>> = [standings_headings()]
-  for now in rank(cards, :final) {
+  for now in rank(tournament.players, cards, :final) {
     was = uncorrected[now.player]
     if has_changed(was, now) { rows.push(comparison_row(tournament.players, was, now)) }
   }

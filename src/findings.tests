@@ -86,3 +86,12 @@ test "a result that came in on time and was retracted isn't called late" {
   expect wrong_groups(tournament, scorecards(tournament)).lines()[3..]
     == ["      2  Ann vs Cy  0 vs 3     3 vs 3     Ann's round 1 score was retracted"]
 }
+
+test "a disqualification changes no place there, and hides a place that a score would have moved" {
+  tournament = after_first_draw("result 1 Ann 2-0 Bo\ndisqualify Ann")
+  expect changed_standings(tournament, scorecards(tournament)).ends_with("=\nNone.\n")
+
+  // Cy would have gone from 2nd to 1st, with the same points and tiebreaks.
+  tied = after_first_draw("result 1 Ann 2-0 Bo\ncorrect 1 Ann 1-1 Bo\ndisqualify Cy")
+  expect not changed_standings(tied, scorecards(tied)).contains("Cy")
+}

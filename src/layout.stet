@@ -22,6 +22,8 @@ pub fn describe(players: [Player], pairing: Pairing, score: Score? = none) -> Te
   "{name} {score?.text() else "vs"} {players[opponent].name}"
 }
 
+pub fn place_text(place: Int?) -> Text { place.map(number => "{number}") else "-" }
+
 fn percent(rate: Fraction?) -> Text { rate?.percent() else "-" }
 
 pub const standings_alignments: List<Align> = [:right, :left, :right, :right, :right, :right]
@@ -35,7 +37,7 @@ pub fn standings_table(players: [Player], standings: [Standing]) -> Text {
   var rows: List<List<Text>> = [standings_headings()]
   for standing in standings {
     player = players[standing.player]
-    var row: List<Text> = ["{standing.place}", player.name, "{standing.points}"]
+    var row: List<Text> = [place_text(standing.place), player.name, "{standing.points}"]
     row.append(Tiebreak.all.map(tiebreak => percent(standing.tiebreak(tiebreak))))
     if player.status is not :active { row.push(player.status.name) }
     rows.push(row)
@@ -47,7 +49,7 @@ pub fn standings_table(players: [Player], standings: [Standing]) -> Text {
 // Shows one player's standing, with "was -> now" wherever it has changed.
 pub fn comparison_row(players: [Player], was: Standing, now: Standing) -> List<Text> {
   var row: List<Text> = [
-    change(was.place, now.place, place => "{place}"),
+    change(was.place, now.place, place_text),
     players[now.player].name,
     change(was.points, now.points, points => "{points}"),
   ]

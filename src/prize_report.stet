@@ -2,7 +2,7 @@
 import ./accounts { Account, Settlement, settle }
 import ./award { Award, Recount }
 import ./layout {
-  columns, comparison_row, describe, section, standings_alignments, standings_headings,
+  columns, comparison_row, describe, place_text, section, standings_alignments, standings_headings,
 }
 import ./scorecard { Scorecard, are_cards_of }
 import ./sharing { total }
@@ -58,7 +58,7 @@ fn recounts_block(players: [Player], recounts: [Recount]) -> Text {
 fn accounts_block(players: [Player], accounts: [Account]) -> Text {
   var rows: List<List<Text>> = [["Place", "Player", "Awarded", "Holds", "Due"]]
   for account in accounts {
-    var row: List<Text> = ["{account.place}", players[account.player].name]
+    var row: List<Text> = [place_text(account.place), players[account.player].name]
     row.append(["{account.awarded}", "{account.holds}", "{account.due}"])
     if account.owed_to_player() > 0 { row.push("is owed {account.owed_to_player()}") }
     if account.owed_to_shop() > 0 { row.push("owes {account.owed_to_shop()}") }

@@ -68,3 +68,24 @@ test "a table has a row if its games differ, but not if it counted at neither ti
     == ["1 Ann 2-0 Bo -", "2 - Bo (bye)"]
   expect recounted_after("pair 2\nmatch Ann vs Cy\nbye Bo\nresult 2 Ann 2-0 Cy\npair 2").is_empty()
 }
+
+test "a player who is disqualified after the award owes what they still hold" {
+  played = "enter Ann\nenter Bo\nprizes 40 10\npair 1\nmatch Ann vs Bo\nresult 1 Ann 2-0 Bo"
+  expect prizes_in("{played}\naward\ndisqualify Ann\nreclaim 15 Ann") == """
+    Prizes
+    ======
+    As awarded at line 7 -> now:
+       Place  Player  Points    OMW%     GW%    OGW%
+      2 -> 1  Bo           0  100.00   33.33  100.00
+      1 -> -  Ann          3   33.33  100.00   33.33
+
+    Accounts:
+      Place  Player  Awarded  Holds    Due
+          1  Bo        10.00  10.00  40.00  is owed 30.00
+          -  Ann       40.00  25.00   0.00  owes 25.00
+
+    Of 50.00 in prizes, 10.00 is left over.
+    The shop owes 30.00, and is owed 25.00.
+
+    """
+}

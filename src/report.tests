@@ -114,3 +114,20 @@ test "the standings at a draw leave out its own round, and whatever came later" 
     Played:
     """)
 }
+
+test "a disqualification doesn't reach the standings at an earlier draw" {
+  expect report_after("result 1 Ann 2-0 Bo\npair 2\ndisqualify Ann\namend 2").contains("""
+    Paired at line 8, on these standings:
+      Place  Player  Points    OMW%     GW%    OGW%
+          1  Ann          3   33.33  100.00   33.33
+          2  Cy           3       -  100.00       -
+          3  Bo           0  100.00   33.33  100.00
+
+    Amended at line 10, on these standings:
+      Place  Player  Points    OMW%     GW%    OGW%
+          1  Cy           3       -  100.00       -
+          2  Bo           0  100.00   33.33  100.00
+          -  Ann          3   33.33  100.00   33.33  disqualified
+
+    """)
+}

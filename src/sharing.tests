@@ -16,3 +16,8 @@ test "odd cents, and the prizes for places that nobody reached, are left over" {
   expect share_out([5, 3], []) == Shares { amounts: [], left_over: 8 }
   expect share_out([], [1, 1]) == Shares { amounts: [0, 0], left_over: 0 }
 }
+
+test "a player with no place gets nothing, and is in no pool" {
+  expect share_out([60, 30, 10], [1, 1, none]) == Shares { amounts: [45, 45, 0], left_over: 10 }
+  expect share_out([60, 30], [none, none]) == Shares { amounts: [0, 0], left_over: 90 }
+}

@@ -7,7 +7,7 @@ import ./round { Round, has_same_matches, keeps_past_scores }
 import ./score { Score, points_for_tie, points_for_win }
 import ./scorecard { Scorecard, are_cards_of, outcomes_of, pairings_of, points_in, scorecards }
 import ./sharing { are_places }
-import ./tournament { Tournament, keeps_past }
+import ./tournament { Player, Tournament, keeps_past }
 
 // These are in the order in which they apply.
 pub table Tiebreak     | heading: Str {
@@ -21,7 +21,7 @@ data WinRates { matches: Fraction?, games: Fraction? }
 
 pub type Standing {
   pub readonly player: PlayerId,
-  pub readonly place: Int = 1,
+  pub readonly place: Int?,  // A disqualified player has none.
   pub readonly points: Int,
   own: WinRates,
   opponents: WinRates,
@@ -45,12 +45,14 @@ pub fn final_standings(tournament: Tournament, cards: [Scorecard]) -> List<Stand
     standing.points == points_in(tournament.rounds, standing.player, :final)
   }
 
-  rank(cards, :final)
+  rank(tournament.players, cards, :final)
 }
 
-// The final standings go by the tables and the number of players alone, so prizes can't reach them.
+// The final standings go by the tables, the number of players and who is disqualified alone, so
+// prizes can't reach them.
 pub proof fn only_play_decides_standings(a: Tournament, b: Tournament) {
-  require identical(a.rounds, b.rounds), a.players.size == b.players.size
+  require identical(a.rounds, b.rounds),
+    disqualifications(a.players) == disqualifications(b.players)
   claim identical(final_standings(a, scorecards(a)), final_standings(b, scorecards(b)))
 }
 
@@ -64,7 +66,10 @@ pub fn rank_at_draw(tournament: Tournament, cards: [Scorecard], id: DrawId) -> L
     standing.points == points_in(earlier, standing.player, :at_draw(id))
   }
 
-  rank_outcomes(outcomes_at_draw(tournament, cards, id))
+  rank_outcomes(
+    outcomes_at_draw(tournament, cards, id),
+    disqualifications(tournament.draws[id].roster),
+  )
 }
 
 // Nothing that's logged after a draw changes its standings, down to the last tiebreak.
@@ -112,8 +117,10 @@ spec fn outcomes_in(rounds: [Round], player: PlayerId, view: View) -> [Outcome] 
 }
 
 // Takes cards in the order of their ids, and returns the best player first. Players who are level
-// on everything share a place, and stay in the order in which they entered.
-pub fn rank(cards: [Scorecard], view: View) -> List<Standing> {
+// on everything share a place, and stay in the order in which they entered. The disqualified come
+// last, in that order too.
+pub fn rank(players: [Player], cards: [Scorecard], view: View) -> List<Standing> {
+  require players.size == cards.size
   claim has_each_player_once(result, cards.size)
   claim every standing in result { standing.points == cards[standing.player].points(view) }
   claim is_placed_in_order(result) and is_numbered(result)
@@ -121,15 +128,20 @@ pub fn rank(cards: [Scorecard], view: View) -> List<Standing> {
   // Nobody is placed below, or level with, a player who has fewer points.
   claim every a in result {
     every b in result {
-      if a.points > b.points { a.place < b.place }
+      if a.points > b.points and (a.place, b.place) is (some(ours), some(theirs)) { ours < theirs }
     }
   }
 
-  rank_outcomes(cards.map(card => card.outcomes(view)))
+  rank_outcomes(cards.map(card => card.outcomes(view)), disqualifications(players))
+}
+
+fn disqualifications(players: [Player]) -> List<Bool> {
+  players.map(player => player.status is :disqualified)
 }
 
 // This sees no history, so a score that isn't in the view can't reach a place or a tiebreak.
-fn rank_outcomes(outcomes: [List<Outcome>]) -> List<Standing> {
+fn rank_outcomes(outcomes: [List<Outcome>], is_disqualified: [Bool]) -> List<Standing> {
+  require is_disqualified.size == outcomes.size
   claim has_each_player_once(result, outcomes.size)
   claim every standing in result { standing.points == total_points(outcomes[standing.player]) }
   claim is_placed_in_order(result) and is_numbered(result)
@@ -137,6 +149,7 @@ fn rank_outcomes(outcomes: [List<Outcome>]) -> List<Standing> {
   rates = outcomes.map(each => win_rates(each))
   var standings = List.filled_by(outcomes.size, player => Standing {
     player,
+    place: if is_disqualified[player] { none } else { 1 },
     points: total_points(outcomes[player]),
     own: rates[player],
     opponents: opponents_win_rates(outcomes[player], rates),
@@ -148,29 +161,35 @@ fn rank_outcomes(outcomes: [List<Outcome>]) -> List<Standing> {
 }
 
 fn sort_best_first(edit standings: [Standing]) {
-  claim is_permutation(standings, old standings) and standings.sorted(outranks)
+  claim is_permutation(standings, old standings) and standings.sorted(belongs_before)
 
   // The sort only promises an order if every comparison has an answer, and the answers agree.
   proof can_be_sorted(standings)
   prove every a in standings {
-    every b in standings { is_ahead(a, b) returns _ }
+    every b in standings { is_listed_before(a, b) returns _ }
   }
 
-  prove is_strict_weak_order(standings, is_ahead)
-  standings.sort_with(is_ahead)
+  prove is_strict_weak_order(standings, is_listed_before)
+  standings.sort_with(is_listed_before)
 }
 
 fn assign_places(edit standings: [Standing]) {
-  proved require standings.sorted(outranks)
+  proved require standings.sorted(belongs_before)
   claim every at, was in old standings {
     identical(standings[at], Standing { ..was, place: standings[at].place })
+      and (standings[at].place is none) == (was.place is none)
   }
 
   claim is_placed_in_order(standings) and is_numbered(standings)
 
   for at in 0..standings.size {
-    invariant every done in 0..at { is_place_of(old standings, done, standings[done].place) }
+    invariant every done in 0..at {
+      if standings[done].place is some(place) { is_place_of(old standings, done, place) }
+    }
+
     invariant is_numbered(standings[..at])
+
+    if standings[at].place is none { continue }
 
     proof can_be_sorted(old standings)
     is_level = at > 0 and not is_ahead(standings[at - 1], standings[at])
@@ -184,18 +203,47 @@ spec fn has_each_player_once(standings: [Standing], players: Int) -> Bool {
     and standings.all_distinct(standing => standing.player)
 }
 
+// Those who have no place come after all the others, in the order in which they entered.
 spec fn is_placed_in_order(standings: [Standing]) -> Bool {
-  every at, standing in standings { is_place_of(standings, at, standing.place) }
+  every at, standing in standings {
+    if standing.place is some(place) {
+      is_place_of(standings, at, place)
+    } else {
+      every later in at + 1..standings.size {
+        standings[later].place is none and standing.player < standings[later].player
+      }
+    }
+  }
 }
 
 pub spec fn is_numbered(standings: [Standing]) -> Bool {
   are_places(standings.map(standing => standing.place))
 }
 
-// Whoever is in place n is outranked by the first n - 1 players of the list, and by nobody else.
+// Whoever is in place n is outranked by the first n - 1 players of the list, who all have a place,
+// and by nobody else who has one.
 spec fn is_place_of(standings: [Standing], at: Int, place: Int) -> Bool {
-  1 <= place <= at + 1 <= standings.size
-    and every other, rival in standings { outranks(rival, standings[at]) == (other < place - 1) }
+  1 <= place <= at + 1 <= standings.size and every other, rival in standings {
+    (rival.place is not none and outranks(rival, standings[at])) == (other < place - 1)
+  }
+}
+
+fn is_listed_before(a: Standing, b: Standing) -> Bool {
+  claim result == belongs_before(a, b)
+  claim never panics except ["deep recursion"]
+  claim terminates
+
+  match (a.place, b.place) {
+    (some(_), some(_)) => is_ahead(a, b)
+    (some(_), none) => true
+    (none, some(_)) => false
+    (none, none) => a.player < b.player
+  }
+}
+
+spec fn belongs_before(a: Standing, b: Standing) -> Bool {
+  if b.place is none { return a.place is not none or a.player < b.player }
+  a.place is not none and outranks(a, b)
 }
 
 fn is_ahead(a: Standing, b: Standing) -> Bool {

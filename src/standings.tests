@@ -1,12 +1,13 @@
+import ./layout { place_text }
 import ./scorecard { scorecards }
 import ./tournament { replay }
 
 // Returns each player's place, name, points and tiebreaks.
 fn final_places(rounds: Str) -> List<Text> {
   tournament = replay("enter A\nenter B\nenter C\nenter D\n{rounds}")
-  rank(scorecards(tournament), :final).map(standing => {
+  rank(tournament.players, scorecards(tournament), :final).map(standing => {
     tiebreaks = Tiebreak.all.map(each => standing.tiebreak(each)?.percent() else "-").join(" ")
-    "{standing.place} {tournament.players[standing.player].name} {standing.points} {tiebreaks}"
+    "{place_text(standing.place)} {tournament.players[standing.player].name} {standing.points} {tiebreaks}"
   })
 }
 
@@ -54,4 +55,19 @@ test "a scrapped match and one that has no score count for nothing" {
 test "a match can be tied without a game being played" {
   expect final_places("{first_draw}\nresult 1 C 0-0 D")
     == ["1 C 1 33.33 - -", "1 D 1 33.33 - -", "3 A 0 - - -", "3 B 0 - - -"]
+}
+
+test "the disqualified come last in the order that they entered, and the others close up" {
+  scores = "{first_draw}\nresult 1 B 2-0 A\nresult 1 C 2-0 D"
+  expect final_places("{scores}\ndisqualify B\ndisqualify A") == [
+    "1 C 3 33.33 100.00 33.33",
+    "2 D 0 100.00 33.33 100.00",
+    "- A 0 100.00 33.33 100.00",
+    "- B 3 33.33 100.00 33.33",
+  ]
+}
+
+test "nobody has a place if everyone is disqualified" {
+  expect final_places("disqualify D\ndisqualify B\ndisqualify A\ndisqualify C")
+    == ["- A 0 - - -", "- B 0 - - -", "- C 0 - - -", "- D 0 - - -"]
 }

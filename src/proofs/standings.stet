@@ -2,6 +2,7 @@ part of standings
 
 proof fn can_be_sorted(standings: [Standing]) {
   claim is_strict_weak_order(standings, outranks)
+  claim is_strict_weak_order(standings, belongs_before)
 
   // Each tiebreak is an order, so taking them in turn is one too.
   prove every a in standings {
