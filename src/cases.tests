@@ -796,3 +796,368 @@ test "reclaiming more than a player holds is refused" {
     """
   expect replay(log) fails BadLine { line: 19, .. }
 }
+
+test "a disqualified winner's prize goes to those below" {
+  log = """
+    enter Ann
+    enter Bo
+    enter Cy
+    enter Di
+    prizes 40 20 10 5
+    pair 1
+    match Ann vs Bo
+    match Cy vs Di
+    result 1 Ann 2-0 Bo
+    result 1 Cy 2-1 Di
+    disqualify ann
+    """
+  expect report_on(log) == """
+    Round 1
+    =======
+    Paired at line 6, with everyone on 0 points.
+
+    Played:
+      Ann 2-0 Bo
+      Cy 2-1 Di
+
+    Corrected scores
+    ================
+    None.
+
+    Wrong points groups
+    ===================
+    None.
+
+    Changed places and tiebreaks
+    ============================
+    None.
+
+    Final places
+    ============
+      Place  Player  Points    OMW%     GW%    OGW%
+          1  Cy           3   33.33   66.67   33.33
+          2  Bo           0  100.00   33.33  100.00
+          3  Di           0  100.00   33.33   66.67
+          -  Ann          3   33.33  100.00   33.33  disqualified
+
+    Prizes
+    ======
+    Accounts:
+      Place  Player  Awarded  Holds    Due
+          1  Cy         0.00   0.00  40.00  is owed 40.00
+          2  Bo         0.00   0.00  20.00  is owed 20.00
+          3  Di         0.00   0.00  10.00  is owed 10.00
+
+    Of 75.00 in prizes, 5.00 is left over.
+    The shop owes 70.00, and is owed 0.00.
+
+    """
+}
+
+test "a draw may leave out a disqualified player, whose match still counts" {
+  log = """
+    enter Ann
+    enter Bo
+    enter Cy
+    enter Di
+    enter Eve
+    pair 1
+    match Ann vs Bo
+    match Cy vs Di
+    bye Eve
+    result 1 Ann 2-0 Bo
+    result 1 Cy 2-1 Di
+    disqualify Cy
+    pair 2
+    match Ann vs Eve
+    match Di vs Bo
+    result 2 Ann 2-1 Eve
+    result 2 Di 2-0 Bo
+    """
+  expect report_on(log) == """
+    Round 1
+    =======
+    Paired at line 6, with everyone on 0 points.
+
+    Played:
+      Ann 2-0 Bo
+      Cy 2-1 Di
+      Eve (bye)
+
+    Round 2
+    =======
+    Paired at line 13, on these standings:
+      Place  Player  Points    OMW%     GW%    OGW%
+          1  Ann          3   33.33  100.00   33.33
+          2  Eve          3       -  100.00       -
+          3  Bo           0  100.00   33.33  100.00
+          4  Di           0  100.00   33.33   66.67
+          -  Cy           3   33.33   66.67   33.33  disqualified
+
+    Played:
+      Ann 2-1 Eve
+      Di 2-0 Bo
+
+    Corrected scores
+    ================
+    None.
+
+    Wrong points groups
+    ===================
+    None.
+
+    Changed places and tiebreaks
+    ============================
+    None.
+
+    Final places
+    ============
+      Place  Player  Points    OMW%    GW%   OGW%
+          1  Ann          6   41.67  80.00  46.67
+          2  Eve          3  100.00  60.00  80.00
+          3  Di           3   66.67  60.00  50.00
+          4  Bo           0   75.00  33.33  70.00
+          -  Cy           3   50.00  66.67  60.00  disqualified
+
+    """
+}
+
+test "a withdrawn player can be disqualified, and a draw can still seat them" {
+  log = """
+    enter Ann
+    enter Bo
+    enter Cy
+    enter Di
+    pair 1
+    match Ann vs Bo
+    match Cy vs Di
+    result 1 Ann 0-2 Bo
+    result 1 Cy 2-1 Di
+    withdraw Di
+    disqualify Di
+    disqualify Bo
+    pair 2
+    match Ann vs Di
+    bye Cy
+    """
+  expect report_on(log) == """
+    Round 1
+    =======
+    Paired at line 5, with everyone on 0 points.
+
+    Played:
+      Ann 0-2 Bo
+      Cy 2-1 Di
+
+    Round 2
+    =======
+    Paired at line 13, on these standings:
+      Place  Player  Points    OMW%     GW%    OGW%
+          1  Cy           3   33.33   66.67   33.33
+          2  Ann          0  100.00   33.33  100.00
+          -  Bo           3   33.33  100.00   33.33  disqualified
+          -  Di           0  100.00   33.33   66.67  disqualified
+
+    Played:
+      Ann vs Di  no result; Di had been disqualified
+      Cy (bye)
+
+    Corrected scores
+    ================
+    None.
+
+    Wrong points groups
+    ===================
+    None.
+
+    Changed places and tiebreaks
+    ============================
+    None.
+
+    Final places
+    ============
+      Place  Player  Points    OMW%     GW%    OGW%
+          1  Cy           6   33.33   80.00   33.33
+          2  Ann          0  100.00   33.33  100.00
+          -  Bo           3   33.33  100.00   33.33  disqualified
+          -  Di           0  100.00   33.33   80.00  disqualified
+
+    These are provisional: there's no result for 1 match.
+
+    """
+}
+
+test "a disqualified player's score can still be reversed" {
+  log = """
+    enter Ann
+    enter Bo
+    enter Cy
+    enter Di
+    pair 1
+    match Ann vs Bo
+    match Cy vs Di
+    result 1 Ann 2-0 Bo
+    disqualify Ann
+    result 1 Cy 2-1 Di
+    reverse 1 Ann vs Bo
+    """
+  expect report_on(log) == """
+    Round 1
+    =======
+    Paired at line 5, with everyone on 0 points.
+
+    Played:
+      Ann 0-2 Bo  corrected at line 11
+      Cy 2-1 Di
+
+    Corrected scores
+    ================
+    Round 1, Ann vs Bo:
+      line 8   Ann 2-0 Bo
+      line 11  Ann 0-2 Bo
+    It affected no match.
+
+    Wrong points groups
+    ===================
+    None.
+
+    Changed places and tiebreaks
+    ============================
+    With each score as it was first entered -> as it was corrected:
+       Place  Player  Points             OMW%              GW%             OGW%
+      2 -> 1  Bo      0 -> 3  100.00 -> 33.33  33.33 -> 100.00  100.00 -> 33.33
+      1 -> 2  Cy           3            33.33            66.67            33.33
+           -  Ann     3 -> 0  33.33 -> 100.00  100.00 -> 33.33  33.33 -> 100.00
+
+    Final places
+    ============
+      Place  Player  Points    OMW%     GW%    OGW%
+          1  Bo           3   33.33  100.00   33.33
+          2  Cy           3   33.33   66.67   33.33
+          3  Di           0  100.00   33.33   66.67
+          -  Ann          0  100.00   33.33  100.00  disqualified
+
+    """
+}
+
+test "a disqualified player takes no part in a pool, but can be paid" {
+  log = """
+    enter Ann
+    enter Bo
+    enter Cy
+    enter Di
+    enter Eve
+    enter Flo
+    prizes 50 25.01 10
+    pair 1
+    match Ann vs Bo
+    match Cy vs Di
+    match Eve vs Flo
+    result 1 Ann 2-0 Bo
+    result 1 Cy 2-0 Di
+    result 1 Eve 2-0 Flo
+    disqualify Cy
+    award
+    pay 5 Cy
+    """
+  expect report_on(log) == """
+    Round 1
+    =======
+    Paired at line 8, with everyone on 0 points.
+
+    Played:
+      Ann 2-0 Bo
+      Cy 2-0 Di
+      Eve 2-0 Flo
+
+    Corrected scores
+    ================
+    None.
+
+    Wrong points groups
+    ===================
+    None.
+
+    Changed places and tiebreaks
+    ============================
+    None.
+
+    Final places
+    ============
+      Place  Player  Points    OMW%     GW%    OGW%
+          1  Ann          3   33.33  100.00   33.33
+          1  Eve          3   33.33  100.00   33.33
+          3  Bo           0  100.00   33.33  100.00
+          3  Di           0  100.00   33.33  100.00
+          3  Flo          0  100.00   33.33  100.00
+          -  Cy           3   33.33  100.00   33.33  disqualified
+
+    Prizes
+    ======
+    As awarded at line 16 -> now:
+      Place  Player  Points    OMW%     GW%    OGW%
+          1  Ann          3   33.33  100.00   33.33
+          1  Eve          3   33.33  100.00   33.33
+          3  Bo           0  100.00   33.33  100.00
+          3  Di           0  100.00   33.33  100.00
+          3  Flo          0  100.00   33.33  100.00
+          -  Cy           3   33.33  100.00   33.33
+
+    Accounts:
+      Place  Player  Awarded  Holds    Due
+          1  Ann       37.50  37.50  37.50
+          1  Eve       37.50  37.50  37.50
+          3  Bo         3.33   3.33   3.33
+          3  Di         3.33   3.33   3.33
+          3  Flo        3.33   3.33   3.33
+          -  Cy         0.00   5.00   0.00  owes 5.00
+
+    Of 85.01 in prizes, 0.02 is left over.
+    The shop owes 0.00, and is owed 5.00.
+
+    """
+}
+
+test "a disqualified player can't enter again" {
+  log = """
+    enter Ann
+    enter Bo
+    enter Cy
+    enter Di
+    pair 1
+    match Ann vs Bo
+    match Cy vs Di
+    disqualify Bo
+    enter Bo
+    """
+  expect replay(log) fails BadLine { line: 9, .. }
+}
+
+test "a player can't be disqualified twice" {
+  log = """
+    enter Ann
+    enter Bo
+    enter Cy
+    enter Di
+    pair 1
+    match Ann vs Bo
+    match Cy vs Di
+    disqualify Bo
+    disqualify BO
+    """
+  expect replay(log) fails BadLine { line: 9, .. }
+}
+
+test "a table can't follow a disqualification" {
+  log = """
+    enter Ann
+    enter Bo
+    enter Cy
+    enter Di
+    pair 1
+    match Ann vs Bo
+    disqualify Di
+    bye Cy
+    """
+  expect replay(log) fails BadLine { line: 8, .. }
+}
