@@ -21,6 +21,7 @@ const games: List<(Int, Int, Int)> = [
 // This stands for 100%. Every rate of up to 12 games, and every mean of up to 4, is then whole.
 const whole = 3 * 27_720 * 12
 const no_rate = -1
+const no_place = max_players + 1  // This sorts after every real place.
 
 const prizes_heading = "\nPrizes\n======\n"
 
@@ -43,6 +44,7 @@ data Awarded { line: Int, sheet: List<Match>, placings: List<List<Int>>, cents: 
 data Model {
   log: List<Text> = [],
   is_active: List<Bool> = [],
+  disqualified: List<Int> = [],
   round: Int = 0,
   matches: List<Match> = [],
   tables: List<List<Int>> = [],  // These are all that the latest round's draws have listed.
@@ -112,25 +114,44 @@ fn percent(share: Int) -> Text {
 
 // Returns each player's place, followed by their merit.
 fn Model.placings(self, sheet: [Match]) -> List<List<Int>> {
-  merits = List.filled_by(@is_active.size, player => merit(sheet, player))
-  merits.map(own => [1 + merits.count(other => other > own)] + own)
+  merits = @players().map(player => merit(sheet, player))
+  rivals = @players().filter(player => not @disqualified.has(player))
+  @players().map(player => {
+    ahead = rivals.count(rival => merits[rival] > merits[player])
+    [if rivals.has(player) { 1 + ahead } else { no_place }] + merits[player]
+  })
+}
+
+fn Model.players(self) -> List<Int> { List.filled_by(@is_active.size, player => player) }
+
+fn place_text(place: Int) -> Text {
+  if place == no_place { "-" } else { "{place}" }
 }
 
 fn Model.standings(self, sheet: [Match]) -> List<Text> {
-  var rows = List<Text>()
-  for player, own in @placings(sheet) {
-    status = if @is_active[player] { "" } else { " withdrawn" }
-    rows.push("{own[0]} P{player} {own[1]} {own[2..].map(percent).join(" ")}{status}")
-  }
-
-  rows.sorted()
+  placings = @placings(sheet)
+  @players().sorted_by(player => placings[player][0]).map(player => {
+    own = placings[player]
+    absence = if @disqualified.has(player) { " disqualified" } else { " withdrawn" }
+    status = if @is_active[player] { "" } else { absence }
+    "{place_text(own[0])} P{player} {own[1]} {own[2..].map(percent).join(" ")}{status}"
+  })
 }
 
 fn Model.enter_or_withdraw(edit self, edit rng: Rng) {
   player = rng.below(min(@is_active.size + 1, max_players))
+  if @disqualified.has(player) { return }
   if player == @is_active.size { @is_active.push(false) }
   @is_active[player] = not @is_active[player]
   @log.push("{if @is_active[player] { "enter" } else { "withdraw" }} P{player}")
+}
+
+fn Model.disqualify(edit self, edit rng: Rng) {
+  player = rng.below(@is_active.size)
+  if @disqualified.has(player) { return }
+  @disqualified.push(player)
+  @is_active[player] = false
+  @log.push("disqualify P{player}")
 }
 
 table DrawAction | heading: Str {
@@ -189,7 +210,11 @@ fn Model.draw(edit self, edit rng: Rng, action: DrawAction) {
     score: (Int, Int, Int)? = if players.size == 1 { (2, 0, 0) } else { none }
     var remarks = List<Text>()
     for player in players {
-      if not @is_active[player] { remarks.push("P{player} had withdrawn") }
+      if @disqualified.has(player) {
+        remarks.push("P{player} had been disqualified")
+      } else if not @is_active[player] {
+        remarks.push("P{player} had withdrawn")
+      }
     }
 
     @matches.push(Match {
@@ -278,6 +303,7 @@ fn random_cents(edit rng: Rng) -> Int { rng.below([1, 5, 10_000, 100_000_001][rn
 fn Model.shares(self) -> List<Int> {
   places = @placings(@matches).map(own => own[0])
   places.map(place => {
+    if place == no_place { return 0 }
     level = places.count(other => other == place)
     List.filled_by(level, below => @prizes.get(place - 1 + below) else 0).sum() / level
   })
@@ -309,6 +335,7 @@ fn careless_tournament(seed: u64) -> Model {
   }
 
   model.handle_prizes(edit rng)
+  has_disputes = rng.below(2) == 0
   for round in 1..=max_rounds {
     model.round = round
     model.tables.clear()
@@ -327,6 +354,7 @@ fn careless_tournament(seed: u64) -> Model {
         }
       }
 
+      if has_disputes and rng.below(4) == 0 { model.disqualify(edit rng) }
       if rng.below(2) == 0 { model.handle_prizes(edit rng) }
     }
   }
@@ -441,7 +469,7 @@ fn Model.wrong_groups(self) -> List<Text> {
 // Returns the players in the order of the final places.
 fn Model.best_first(self) -> List<Int> {
   placings = @placings(@matches)
-  List.filled_by(placings.size, player => player).sorted_by(player => placings[player][0])
+  @players().sorted_by(player => placings[player][0])
 }
 
 fn comparison(player: Int, was: [Int], now: [Int]) -> Text {
@@ -452,7 +480,13 @@ fn comparison(player: Int, was: [Int], now: [Int]) -> Text {
       [was[column], now[column]]
     }
 
-    values.map(value => if column < 2 { "{value}" } else { percent(value) }).join(" -> ")
+    shown = values.map(value => match column {
+      0 => place_text(value)
+      1 => "{value}"
+      else => percent(value)
+    })
+
+    shown.join(" -> ")
   })
 
   "{cells[0]} P{player} {cells[1..].join(" ")}"
@@ -491,7 +525,7 @@ fn Model.accounts(self) -> (List<Text>, Text) {
   var rows = List<Text>(), to_players = 0, to_shop = 0
   for player in @best_first() {
     amounts = [@awarded?.cents.get(player) else 0, @holds[player], shares[player]]
-    var row = "{placings[player][0]} P{player} {amounts.map(money).join(" ")}"
+    var row = "{place_text(placings[player][0])} P{player} {amounts.map(money).join(" ")}"
     gap = shares[player] - @holds[player]
     if gap > 0 {
       row.add(" is owed {money(gap)}")
@@ -597,6 +631,21 @@ test "prizes and payments change no other section" (seed: u64) {
   without = log.map(line => if keywords.has(line.cut(' ').0) { "# {line}" } else { "{line}" })
   expect report.write(replay(log.join("\n"))).cut_text(prizes_heading).0
     == report.write(replay(without.join("\n")))
+}
+
+test "disqualifications change no points or tiebreaks, at a draw or at the end" (seed: u64) {
+  // Without them the award may differ, and so may what can be reclaimed.
+  log = careless_tournament(seed).log.filter(line => not line.starts_with("reclaim"))
+  without = log.map(line => if line.starts_with("disqualify") { "# {line}" } else { "{line}" })
+  now = report.write(replay(log.join("\n")))
+  was = report.write(replay(without.join("\n")))
+  for heading in ["on these standings", "Final places"] {
+    expect names_and_merits(now, heading) == names_and_merits(was, heading)
+  }
+}
+
+fn names_and_merits(printed: Str, heading: Str) -> List<Text> {
+  rows_under(printed, heading).map(row => row.words().list()[1..6].join(" ")).sorted()
 }
 
 test "listing a round's tables again changes no points, and no scored match's mark" (seed: u64) {
