@@ -46,3 +46,17 @@ test "$(grep -cE '^ +1  P[0-9]+ .-. P[0-9]+ +P[0-9]+ .-. P' prize_report)" -eq $
 test "$(grep -c '1000000.00  1000000.01  1000000.00  owes 0.01$' prize_report)" -eq $players
 test "$(tail -n 2 prize_report)" = "Of 2000000000.00 in prizes, 0.00 is left over.
 The shop owes 0.00, and is owed 20.00."
+
+# Every other player is then disqualified, last first. They owe all that they hold, and the prizes
+# for the lower half of the places are left over.
+awk -v players=$players '
+  { print }
+  END { for (p = players - 1; p >= 0; p -= 2) print "disqualify P" p }
+' prize_log > dispute_log
+
+"$PROGRAM" dispute_log > dispute_report
+
+test "$(awk '/disqualified$/ { print $1, $2 }' dispute_report)" = \
+  "$(awk -v players=$players 'BEGIN { for (p = 1; p < players; p += 2) print "- P" p }')"
+test "$(tail -n 2 dispute_report)" = "Of 2000000000.00 in prizes, 1000000000.00 is left over.
+The shop owes 0.00, and is owed 1000000020.00."
