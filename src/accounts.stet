@@ -2,7 +2,7 @@
 import ./money { Money }
 import ./pairing { PlayerId }
 import ./sharing { cents_in, share_for, share_out }
-import ./standings { Standing, is_numbered }
+import ./standings { Standing, is_numbered, places_all_but_disqualified }
 import ./tournament { Tournament }
 
 pub data Account { player: PlayerId, place: Int?, awarded: Money, holds: Money, due: Money }
@@ -13,6 +13,7 @@ pub data Settlement { accounts: List<Account>, left_over: Money }
 // Shares the last prize list out on these standings.
 pub fn settle(tournament: Tournament, standings: [Standing]) -> Settlement {
   proved require is_numbered(standings)
+    and places_all_but_disqualified(standings, tournament.players)
   spec places = standings.map(standing => standing.place)
   claim result.accounts.size == standings.size
   claim every at, account in result.accounts {
@@ -26,6 +27,11 @@ pub fn settle(tournament: Tournament, standings: [Standing]) -> Settlement {
   claim result.accounts.sum(account => account.due.units) + result.left_over.units
     == cents_in(tournament.prizes)
   claim result.left_over >= 0 and every account in result.accounts { account.due >= 0 }
+
+  // A disqualified player is due nothing.
+  claim every account in result.accounts {
+    if tournament.players[account.player].status is :disqualified { account.due == 0 }
+  }
 
   // Players who share a place are due the same.
   claim every a in result.accounts {

@@ -38,7 +38,7 @@ pub fn Standing.tiebreak(self, tiebreak: Tiebreak) -> Fraction? {
 pub fn final_standings(tournament: Tournament, cards: [Scorecard]) -> List<Standing> {
   proved require are_cards_of(cards, tournament)
   claim has_each_player_once(result, tournament.players.size) and is_placed_in_order(result)
-  claim is_numbered(result)
+  claim is_numbered(result) and places_all_but_disqualified(result, tournament.players)
 
   // Each surviving match counts once, at its last score.
   claim every standing in result {
@@ -56,11 +56,18 @@ pub proof fn only_play_decides_standings(a: Tournament, b: Tournament) {
   claim identical(final_standings(a, scorecards(a)), final_standings(b, scorecards(b)))
 }
 
+// Whoever is disqualified, the same tables give everyone the same points and tiebreaks.
+pub proof fn disqualifying_changes_no_merit(a: Tournament, b: Tournament) {
+  require identical(a.rounds, b.rounds), a.players.size == b.players.size
+  claim have_same_merits(final_standings(a, scorecards(a)), final_standings(b, scorecards(b)))
+}
+
 // Ranks the players who had entered by a draw, on the earlier rounds' scores as they stood then.
 pub fn rank_at_draw(tournament: Tournament, cards: [Scorecard], id: DrawId) -> List<Standing> {
   proved require are_cards_of(cards, tournament) and id < tournament.draws.size
   claim has_each_player_once(result, tournament.draws[id].roster.size)
     and is_placed_in_order(result)
+  claim places_all_but_disqualified(result, tournament.draws[id].roster)
   claim every standing in result {
     earlier = tournament.rounds[..tournament.draws[id].round - 1]
     standing.points == points_in(earlier, standing.player, :at_draw(id))
@@ -124,6 +131,7 @@ pub fn rank(players: [Player], cards: [Scorecard], view: View) -> List<Standing>
   claim has_each_player_once(result, cards.size)
   claim every standing in result { standing.points == cards[standing.player].points(view) }
   claim is_placed_in_order(result) and is_numbered(result)
+  claim places_all_but_disqualified(result, players)
 
   // Nobody is placed below, or level with, a player who has fewer points.
   claim every a in result {
@@ -145,6 +153,14 @@ fn rank_outcomes(outcomes: [List<Outcome>], is_disqualified: [Bool]) -> List<Sta
   claim has_each_player_once(result, outcomes.size)
   claim every standing in result { standing.points == total_points(outcomes[standing.player]) }
   claim is_placed_in_order(result) and is_numbered(result)
+  claim every standing in result { (standing.place is none) == is_disqualified[standing.player] }
+
+  // The tiebreaks come from the outcomes alone, whoever is disqualified.
+  claim every standing in result {
+    own = outcomes[standing.player]
+    standing.own == win_rates(own)
+      and standing.opponents == opponents_win_rates(own, outcomes.map(each => win_rates(each)))
+  }
 
   rates = outcomes.map(each => win_rates(each))
   var standings = List.filled_by(outcomes.size, player => Standing {
@@ -191,7 +207,8 @@ fn assign_places(edit standings: [Standing]) {
 
     if standings[at].place is none { continue }
 
-    proof can_be_sorted(old standings)
+    proof place_follows_previous(old standings, at)
+    prove every before in 0..at { standings[before].place is not none }
     is_level = at > 0 and not is_ahead(standings[at - 1], standings[at])
     standings[at].place = if is_level { standings[at - 1].place } else { at + 1 }
   }
@@ -203,6 +220,23 @@ spec fn has_each_player_once(standings: [Standing], players: Int) -> Bool {
     and standings.all_distinct(standing => standing.player)
 }
 
+pub spec fn places_all_but_disqualified(standings: [Standing], players: [Player]) -> Bool {
+  every standing in standings {
+    players.get(standing.player) is some(player)
+      and (standing.place is none) == (player.status is :disqualified)
+  }
+}
+
+spec fn have_same_merits(ours: [Standing], theirs: [Standing]) -> Bool {
+  every a in ours {
+    every b in theirs {
+      if a.player == b.player {
+        a.points == b.points and every each: Tiebreak { a.tiebreak(each) == b.tiebreak(each) }
+      }
+    }
+  }
+}
+
 // Those who have no place come after all the others, in the order in which they entered.
 spec fn is_placed_in_order(standings: [Standing]) -> Bool {
   every at, standing in standings {
@@ -210,7 +244,7 @@ spec fn is_placed_in_order(standings: [Standing]) -> Bool {
       is_place_of(standings, at, place)
     } else {
       every later in at + 1..standings.size {
-        standings[later].place is none and standing.player < standings[later].player
+        standings[later].place is none and standing.player <= standings[later].player
       }
     }
   }

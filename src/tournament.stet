@@ -186,6 +186,16 @@ fn Tournament.apply(edit self, line: Int, event: Event) {
     identical(@players, old @players) and identical(@rounds, old @rounds)
   }
 
+  // A disqualification leaves alone all that points and tiebreaks are worked out from.
+  claim if event is :disqualify(_) {
+    identical(@rounds, old @rounds) and @players.size == old @players.size
+  }
+
+  // No line undoes a disqualification.
+  claim every id, player in old @players {
+    if player.status is :disqualified { @players.get(id) == player }
+  }
+
   // A line is refused only for a reason, and otherwise does what it says.
   claim succeeds == (old self).allows(event)
   claim if succeeds { is_applied(old self, self, line, event) }

@@ -18,6 +18,22 @@ proof fn can_be_sorted(standings: [Standing]) {
   }
 }
 
+// A player who is level with the one before shares their place, and any other starts a new one.
+proof fn place_follows_previous(standings: [Standing], at: Int) {
+  require standings.sorted(belongs_before), 0 <= at < standings.size
+  require standings[at].place is not none
+  claim every before in 0..at { standings[before].place is not none }
+  claim if at == 0 or outranks(standings[at - 1], standings[at]) {
+    is_place_of(standings, at, at + 1)
+  } else {
+    every place: Int {
+      if is_place_of(standings, at - 1, place) { is_place_of(standings, at, place) }
+    }
+  }
+
+  can_be_sorted(standings)
+}
+
 proof fn is_better_is_an_order(a: Fraction?, b: Fraction?, c: Fraction?) {
   claim if is_better(a, c) { is_better(a, b) or is_better(b, c) }
   claim if is_better(b, a) { is_better(b, c) or is_better(c, a) }
