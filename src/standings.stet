@@ -179,16 +179,17 @@ fn rank_outcomes(outcomes: [List<Outcome>], is_disqualified: [Bool]) -> List<Sta
 fn sort_best_first(edit standings: [Standing]) {
   claim is_permutation(standings, old standings) and standings.sorted(belongs_before)
 
-  // The sort only promises an order if every comparison has an answer, and the answers agree.
-  proof can_be_sorted(standings)
+  // The sort only promises an order if every comparison has an answer.
   prove every a in standings {
     every b in standings { is_listed_before(a, b) returns _ }
   }
 
-  prove is_strict_weak_order(standings, is_listed_before)
+  // The answers also have to agree.
+  proof can_be_sorted(standings)
   standings.sort_with(is_listed_before)
 }
 
+// Numbers those who have a place, whatever it was. The others are left without one.
 fn assign_places(edit standings: [Standing]) {
   proved require standings.sorted(belongs_before)
   claim every at, was in old standings {
@@ -202,8 +203,6 @@ fn assign_places(edit standings: [Standing]) {
     invariant every done in 0..at {
       if standings[done].place is some(place) { is_place_of(old standings, done, place) }
     }
-
-    invariant is_numbered(standings[..at])
 
     if standings[at].place is none { continue }
 

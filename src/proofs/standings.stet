@@ -12,9 +12,9 @@ proof fn can_be_sorted(standings: [Standing]) {
       }
     }
   } by {
-    is_better_is_an_order(a.opponents.matches, b.opponents.matches, c.opponents.matches)
-    is_better_is_an_order(a.own.games, b.own.games, c.own.games)
-    is_better_is_an_order(a.opponents.games, b.opponents.games, c.opponents.games)
+    is_better_is_an_order(a.opponents.matches, b.opponents.matches, c.opponents.matches)  // OMW%
+    is_better_is_an_order(a.own.games, b.own.games, c.own.games)                          // GW%
+    is_better_is_an_order(a.opponents.games, b.opponents.games, c.opponents.games)        // OGW%
   }
 }
 
