@@ -28,6 +28,7 @@ Write one event on each line, in the order that the scorekeeper recorded them.
 |-|-|
 | `enter Ann Lee` | A player enters, even after the start, or comes back. |
 | `withdraw Ann Lee` | A player leaves, and keeps their results and a place. |
+| `disqualify Ann Lee` | A player is thrown out for good, even if they had withdrawn. They keep their results, but have no place and are due no prize. |
 | `pair 1` | Round 1 is drawn. If it was drawn before, its earlier tables are scrapped, except for matches that stand. |
 | `amend 1` | Part of round 1 is drawn again. Only the tables of players who get a new seat are scrapped, except for matches that stand. |
 | `match Ann Lee vs Bo` | A match. Matches and byes come straight after their `pair` or `amend`. |
@@ -61,6 +62,10 @@ points are ranked by these, in order, and share a place if they're level on all 
 
 No share counts for less than a third. A `-` means that there's no score to go by.
 
+A **disqualified** player has `-` for a place, and the others are placed among themselves. The
+disqualified are listed last, in the order that they first entered, and their matches still count
+for their opponents.
+
 A match or a bye is **affected** if scores that were in force at its draw, and were later corrected,
 changed the points that one of its players was paired on. A player was in the **wrong points group**
 if the draw had them on other points than the earlier rounds had really earned them, which can also
@@ -89,9 +94,10 @@ of the rules in [NOTES.md](NOTES.md).
 1. Nobody has more than one surviving match or bye in a round, or plays against themselves. A match
    or a bye seats the players that it names. Pairing a round again scraps all of its tables, and an
    amendment scraps just those of the players whom it seats, except for the matches that stand.
-2. No result, correction, entry or withdrawal changes who played whom. A score goes to the named
-   players' match in the named round, from the side of whoever is named first, and to no other
-   match. If they were paired twice, it goes to the later match, and never past a surviving one.
+2. No result, correction, entry, withdrawal or disqualification changes who played whom. A score
+   goes to the named players' match in the named round, from the side of whoever is named first, and
+   to no other match. If they were paired twice, it goes to the later match, and never past a
+   surviving one.
 3. A match or a bye is marked as affected exactly when earlier rounds' scores that were in force at
    its draw, and were later corrected, together changed the points of one of its players. A score
    is blamed for exactly those later rounds' matches that one of its own players took wrong points
@@ -100,8 +106,8 @@ of the rules in [NOTES.md](NOTES.md).
    only earlier rounds. No later line changes its players, their points, tiebreaks or places.
 5. Final places list each player once, on the sum of their surviving matches and byes at their last
    scores: 3 points for a win or a bye, and 1 for a tie. There and at each draw, a place is one more
-   than the number of players who are ahead on points or tiebreaks, so nobody is placed below or
-   level with a player who has fewer points.
+   than the number of players who have a place and are ahead on points or tiebreaks, so nobody is
+   placed below or level with a player who has fewer points.
 6. Every line is read whole and in its turn, every event that's found in one is applied under that
    line's number, and nothing else changes the tournament. Otherwise the log is refused, with the
    number of the line at fault. An event is refused exactly when the rules don't allow it, which
@@ -112,14 +118,21 @@ of the rules in [NOTES.md](NOTES.md).
    in 3 and 5. That two whole reports agree on them, with and without such a draw, is only tested.
 8. Every match that ends with a score either survives, and so counts as in 5, or is in the list of
    scrapped scores. That list has nothing else.
-9. Each player is due an equal share, rounded down to 0.01, of the last list's prizes for the places
-   that their place covers. The amounts due and what's left over add up to that list exactly, and
-   none of them is negative.
+9. Each player who has a place is due an equal share, rounded down to 0.01, of the last list's
+   prizes for the places that it covers. The amounts due and what's left over add up to that list
+   exactly, and none of them is negative.
 10. An award goes by the final places and the prize list as they stood at its line, and gives each
     player their share, as in 9. No later line changes those standings, or what it gave anyone. A
     player holds that, plus what they were paid, less what was reclaimed, and never less than 0.
 11. `prizes`, `award`, `pay` and `reclaim` change no player, match or score, and the final places go
     by those alone. That the other sections are the same with and without them is only tested.
+12. In the final places, and at each draw, the players with no place are exactly those who had been
+    disqualified by then. They come last, in the order that they first entered, and leave no gap.
+    They're due nothing, are in no pool, and get nothing from a later award. No line undoes a
+    disqualification.
+13. `disqualify` changes no match or score, and the same matches and scores give everyone the same
+    final points and tiebreaks, whoever is disqualified. That two whole reports agree on them, at
+    each draw and at the end, with and without those lines, is only tested.
 
 A player is in the wrong points group exactly when their points from earlier rounds were different
 at the draw than at the end. There's always a reason, and the reasons are just the miscounted
