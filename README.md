@@ -88,71 +88,70 @@ that nobody reached, are **left over**.
 [NOTES.md](NOTES.md) has the finer rules.
 
 ## What's proved, and what's tested
-These are proved for every log, of the values that the report is printed from. The numbers are those
-of the rules in [NOTES.md](NOTES.md).
+The rules below are proved for every log. The proofs start from the events that were read, and end
+at the values that the report is printed from, so reading the words and printing the report are only
+tested. The numbers match the rules in [NOTES.md](NOTES.md). A table is a match or a bye, and it
+survives unless a later draw scraps it.
 
-1. Nobody has more than one surviving match or bye in a round, or plays against themselves. A match
-   or a bye seats the players that it names. Pairing a round again scraps all of its tables, and an
-   amendment scraps just those of the players whom it seats, except for the matches that stand.
+1. Nobody has more than one surviving table in a round, or plays against themselves. A table seats
+   the players that its line names. Pairing a round again scraps all of its tables, and an amendment
+   scraps just those of the players whom it seats. Neither scraps a match that stands.
 2. No result, correction, entry, withdrawal or disqualification changes who played whom. A score
-   goes to the named players' match in the named round, from the side of whoever is named first, and
-   to no other match. If they were paired twice, it goes to the later match, and never past a
-   surviving one.
-3. A match or a bye is marked as affected exactly when earlier rounds' scores that were in force at
-   its draw, and were later corrected, together changed the points of one of its players. A score
-   is blamed for exactly those later rounds' matches that one of its own players took wrong points
-   from it into, unless that player's wrong scores cancelled out.
-4. A draw goes by the players and the scores as they stood at its line, and its standings count
-   only earlier rounds. No later line changes its players, their points, tiebreaks or places.
-5. Final places list each player once, on the sum of their surviving matches and byes at their last
-   scores: 3 points for a win or a bye, and 1 for a tie. There and at each draw, a place is one more
-   than the number of players who have a place and are ahead on points or tiebreaks, so nobody is
-   placed below or level with a player who has fewer points.
-6. Every line is read whole and in its turn, every event that's found in one is applied under that
-   line's number, and nothing else changes the tournament. Otherwise the log is refused, with the
-   number of the line at fault. An event is refused exactly when the rules don't allow it, which
-   [src/event_rules.stet](src/event_rules.stet) spells out.
-7. A match stands exactly when it was surviving with a score at a draw that lists its two players
-   again. Listing it changes no other table, and it survives the rest of that draw with the same
-   scores, position, order of names and first draw. Points and marks are worked out from those, as
-   in 3 and 5. That two whole reports agree on them, with and without such a draw, is only tested.
-8. Every match that ends with a score either survives, and so counts as in 5, or is in the list of
-   scrapped scores. That list has nothing else.
-9. Each player who has a place is due an equal share, rounded down to 0.01, of the last list's
-   prizes for the places that it covers. The amounts due and what's left over add up to that list
-   exactly, and none of them is negative.
-10. An award goes by the final places and the prize list as they stood at its line, and gives each
-    player their share, as in 9. No later line changes those standings, or what it gave anyone. A
-    player holds that, plus what they were paid, less what was reclaimed, and never less than 0.
-11. `prizes`, `award`, `pay` and `reclaim` change no player, match or score, and the final places go
-    by those alone. That the other sections are the same with and without them is only tested.
+   goes to just the match that it names, with its first number for whoever is named first. If the
+   two were paired twice in that round, it goes to the later match.
+3. A table is marked as affected exactly when wrong scores from earlier rounds changed the points
+   that one of its players was paired on. A wrong score is one that was in force at that draw, and
+   was corrected later. Each is blamed for just the tables where it changed one of its own players'
+   points. Wrong scores that cancel out for a player don't count.
+4. The standings at a draw go by the players and scores as they stood at its line, and count only
+   earlier rounds. No later line changes them.
+5. Final places list each player once, with the points from their surviving tables at the last
+   scores: 3 for a win or a bye, and 1 for a tie. There and at each draw, a player's place is one
+   more than the number of placed players who are ahead on points or tiebreaks. So nobody is placed
+   below or level with a player who has fewer points.
+6. Every line is read in turn, and every event that's found is applied, or else the log is refused
+   with the number of the line at fault. Nothing else changes the tournament. An event is refused
+   exactly when the rules in [src/event_rules.stet](src/event_rules.stet) don't allow it.
+7. A match stands exactly when it was surviving with a score, and a new draw lists its two players
+   together again. It keeps its scores, its position, the order of its names and the draw that it's
+   judged by. Listing it changes no other table, and the rest of that draw can't scrap it.
+8. Every match that ends with a score either counts in the final places or is in the list of
+   scrapped scores. That list has nothing else, so a scrapped bye isn't in it.
+9. Players in the same place are each due an equal share of the prizes that it covers on the last
+   list, rounded down to 0.01. The amounts due and what's left over add up to that list exactly, and
+   none is negative. That the places used for this are the final ones is only tested.
+10. An award shares the prizes out as in 9, on the places and the list as they stood at its line. No
+    later line changes those standings, or what it gave anyone. A player holds what they were
+    awarded, plus what they were paid, less what was reclaimed, and never less than 0.
+11. `prizes`, `award`, `pay` and `reclaim` change no player, match or score, and so no final place.
 12. In the final places, and at each draw, the players with no place are exactly those who had been
     disqualified by then. They come last, in the order that they first entered, and leave no gap.
-    They're due nothing, are in no pool, and get nothing from a later award. No line undoes a
+    They're due nothing, share in no prize, and get nothing from a later award. No line undoes a
     disqualification.
-13. `disqualify` changes no match or score, and the same matches and scores give everyone the same
-    final points and tiebreaks, whoever is disqualified. That two whole reports agree on them, at
-    each draw and at the end, with and without those lines, is only tested.
+13. `disqualify` changes no match or score, and so nobody's final points or tiebreaks.
 
-A player is in the wrong points group exactly when their points from earlier rounds were different
-at the draw than at the end. There's always a reason, and the reasons are just the miscounted
-matches, each rightly called a wrong score, a late result or a retracted score.
+Two more are proved:
 
-A match or a bye is listed as counted differently exactly when the score that it counted for at the
-award, if any, isn't the one that it counts for at the end.
+- A player at a table was in the wrong points group exactly when their points from earlier rounds
+  were different at its draw than at the end. The reasons given are just their miscounted matches,
+  each rightly called a wrong score, a late result or a retracted score.
+- A table is listed as counted differently exactly when it counted for one thing at the award and
+  for another at the end.
 
-The proofs don't say that the program finishes without a crash. That's only tested, as are these:
+These are only tested:
 
-- Which event a line's text stands for, or that it's blank or a comment, which amount a word stands
-  for, and which spellings are the same name.
-- The values of OMW%, GW% and OGW%. The proofs rank by them, whatever they are.
-- That a score's affected matches, the scrapped scores, and the tables that counted differently are
-  listed once each and in order.
-- The printed report: that it shows the proved values under the right names and headings, and all
-  that it works out itself, which is the remarks, a score's history, who was left out, the changed
-  places and tiebreaks, and whether the places are provisional.
-- The rest of Prizes: that the accounts are settled on the final places, the comparison with the
-  award's standings, who has a row under Accounts, what each owes or is owed, and the shop's totals.
+- That the program finishes without a crash.
+- Reading a line: which event, score or amount it stands for, whether it's blank or a comment, and
+  which spellings are the same name.
+- The values of OMW%, GW% and OGW%. The proofs rank by them, whatever they are, so any place or
+  prize that a tiebreak decides rests on these tests.
+- For 7, 11 and 13, that whole reports agree with and without the lines in question.
+- That the report shows the proved values under the right names and headings, and lists each row
+  once and in order. That includes which matches appear under Corrected scores and Wrong points
+  groups, and who has a row under Accounts.
+- The remarks, a score's history, who was left out, whether the places are provisional, and the
+  "was -> now" comparisons of places and tiebreaks.
+- What each player owes or is owed, and the shop's totals.
 
 The tests compare the report with a separate plain model on generated tournaments, and run the built
 program on 2,000 players and 15 rounds, which takes about a second, or a few if every score was
