@@ -1161,3 +1161,93 @@ test "a table can't follow a disqualification" {
     """
   expect replay(log) fails BadLine { line: 8, .. }
 }
+
+test "a wrong score is blamed for a match that was played and then scrapped" {
+  log = """
+    enter Ann
+    enter Bo
+    enter Cy
+    enter Di
+    pair 1
+    match Ann vs Bo
+    match Cy vs Di
+    result 1 Cy 2-1 Di
+    result 1 Ann 2-0 Bo
+    pair 2
+    match Ann vs Cy
+    match Bo vs Di
+    result 2 Ann 2-0 Cy
+    reverse 1 Ann vs Bo
+    pair 2
+    match Bo vs Cy
+    match Ann vs Di
+    result 2 Bo 2-1 Cy
+    result 2 Ann 2-0 Di
+    """
+  expect report_on(log) == """
+    Round 1
+    =======
+    Paired at line 5, with everyone on 0 points.
+
+    Played:
+      Ann 0-2 Bo  corrected at line 14
+      Cy 2-1 Di
+
+    Round 2
+    =======
+    Paired at line 10, on these standings:
+      Place  Player  Points    OMW%     GW%    OGW%
+          1  Ann          3   33.33  100.00   33.33
+          2  Cy           3   33.33   66.67   33.33
+          3  Bo           0  100.00   33.33  100.00
+          4  Di           0  100.00   33.33   66.67
+
+    Paired again at line 15, on these standings:
+      Place  Player  Points    OMW%     GW%    OGW%
+          1  Bo           3   33.33  100.00   33.33
+          2  Cy           3   33.33   66.67   33.33
+          3  Ann          0  100.00   33.33  100.00
+          4  Di           0  100.00   33.33   66.67
+
+    Played:
+      Bo 2-1 Cy
+      Ann 2-0 Di
+
+    Scrapped:
+      Ann 2-0 Cy  at line 15
+      Bo vs Di    at line 15
+
+    Corrected scores
+    ================
+    Round 1, Ann vs Bo:
+      line 9   Ann 2-0 Bo  in force at 1 draw: line 10
+      line 14  Ann 0-2 Bo
+    It affected:
+      Round 2  Ann vs Cy  Ann had 3 points too many  scrapped at line 15
+
+    Wrong points groups
+    ===================
+    None.
+
+    Changed places and tiebreaks
+    ============================
+    With each score as it was first entered -> as it was corrected:
+       Place  Player  Points            OMW%              GW%            OGW%
+      2 -> 1  Bo      3 -> 6  75.00 -> 50.00   40.00 -> 80.00  75.00 -> 50.00
+      1 -> 2  Ann     6 -> 3  41.67 -> 66.67  100.00 -> 50.00  36.67 -> 56.67
+      3 -> 2  Cy           3  41.67 -> 66.67            50.00  36.67 -> 56.67
+           4  Di           0  75.00 -> 50.00            33.33  75.00 -> 50.00
+
+    Final places
+    ============
+      Place  Player  Points   OMW%    GW%   OGW%
+          1  Bo           6  50.00  80.00  50.00
+          2  Ann          3  66.67  50.00  56.67
+          2  Cy           3  66.67  50.00  56.67
+          4  Di           0  50.00  33.33  50.00
+
+    These scores don't count, because their matches were scrapped:
+      Round 2  Ann 2-0 Cy  at line 15
+
+    """
+}
