@@ -417,18 +417,31 @@ fn Model.history(self, source: Match) -> List<Text> {
   rows
 }
 
+// Returns the line of the draw that scrapped a match, if one did.
+fn Model.scrapped_at(self, played: Match) -> Int? {
+  @scrapped.first_where(((gone, _)) => gone.id == played.id).map(((_, line)) => line)
+}
+
+// A match that had a result was played, whatever became of it.
+fn Model.surviving_or_played(self) -> List<Match> {
+  gone = @scrapped.map(each => each.0).filter(each => not each.slips.is_empty())
+  (@matches + gone).sorted_by(each => each.id)
+}
+
 fn Model.effects(self, source: Match) -> List<Text> {
+  tables = @surviving_or_played()
   var rows = List<Text>()
   for round in source.round + 1..=max_rounds {
     for player in source.players {
-      played =
-        @matches.first_where(each => each.round == round and each.players.has(player)) else continue
-      seen = @sheets[played.sheet].filter(each => each.id == source.id and each.score is not none)
-      excess = points(seen, player) - points([source], player)
-      if seen.is_empty() or excess == 0 or not @was_misled(played, player) { continue }
+      for played in tables.filter(each => each.round == round and each.players.has(player)) {
+        seen = @sheets[played.sheet].filter(each => each.id == source.id and each.score is not none)
+        excess = points(seen, player) - points([source], player)
+        if seen.is_empty() or excess == 0 or not @was_misled(played, player) { continue }
 
-      amount = "{excess.abs().with_noun("point")} too {if excess > 0 { "many" } else { "few" }}"
-      rows.push("Round {round} {title(played, "vs")} P{player} had {amount}")
+        amount = "{excess.abs().with_noun("point")} too {if excess > 0 { "many" } else { "few" }}"
+        fate = @scrapped_at(played).map(line => " scrapped at line {line}") else ""
+        rows.push("Round {round} {title(played, "vs")} P{player} had {amount}{fate}")
+      }
     }
   }
 
