@@ -7,7 +7,7 @@ None.
 1. Nobody has more than one surviving match or bye in a round.
 2. Correcting a score never changes who played whom.
 3. A match is marked as affected only if a score that was later corrected was in force when the
-   match was paired.
+   match was paired. A score is blamed only for matches that were paired while it was in force.
 4. The standings at a draw show what was known then. Nothing that's logged later changes them.
 5. Final places count each surviving match once, at its last score, and nobody is placed below a
    player who has fewer points. A disqualified player is listed last, but isn't placed.
@@ -40,8 +40,10 @@ None.
   `paired at line N` for that draw. It can stand through several draws, and each of them counts as
   seating its players.
 - A match that an earlier draw scrapped never comes back, even if the same two players meet again.
-- A scrapped match is never marked as affected, or listed under the corrected scores. A slip for one
-  is accepted, and only changes the score that's shown for it.
+- A slip for a scrapped match is accepted, and counts for nothing. But the match has then had a
+  result, so a wrong score can be blamed for it.
+- Under `It affected:`, rows go by round, then by player as the heading names them, and then in the
+  order that they were first paired.
 - A draw with no tables is accepted, since a round can be called off.
 - The scrapped scores end the Final places section, after any provisional line. They go by round,
   and then in the order of that round's Scrapped list. With none, there's no block.

@@ -72,6 +72,10 @@ if the draw had them on other points than the earlier rounds had really earned t
 happen if a result was late, or had been retracted at the time. Under a corrected score, "3 points
 too many" is that score's share alone, and a total that was wrong is under Wrong points groups.
 
+A corrected score also lists the scrapped matches that it affected, if they ever had a result, each
+with `scrapped at line N`. Only surviving tables are marked AFFECTED or listed under Wrong points
+groups.
+
 Final places ends with a list of the scores that don't count because their matches were scrapped, if
 there are any, each with the line of the draw that scrapped it.
 

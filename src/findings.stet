@@ -3,18 +3,19 @@ import ./impact { Effect, PointsGroup, effects_of, points_group }
 import ./layout {
   columns, comparison_row, describe, section, standings_alignments, standings_headings,
 }
-import ./pairing { Pairing }
-import ./scorecard { Scorecard, all_played }
+import ./pairing { DrawId, Pairing }
+import ./scorecard { Scorecard, all_played, blamable_tables }
 import ./standings { Standing, Tiebreak, rank }
 import ./tournament { Player, Tournament }
 
 pub fn corrected_scores(tournament: Tournament, cards: [Scorecard]) -> Text {
+  tables = blamable_tables(tournament)
   var blocks = List<Text>()
   for source in all_played(tournament) {
     if source.pairing.entries.size < 2 { continue }
 
     heading = "Round {source.round}, {describe(tournament.players, source.pairing)}"
-    effects = effects_of(cards, source).map(effect => effect_row(tournament.players, effect))
+    effects = effects_of(cards, tables, source).map(effect => effect_row(tournament, effect))
     outcome = if effects.is_empty() {
       "It affected no match.\n"
     } else {
@@ -54,14 +55,20 @@ fn score_history(tournament: Tournament, pairing: Pairing) -> Text {
   columns(rows)
 }
 
-fn effect_row(players: [Player], effect: Effect) -> List<Text> {
+fn effect_row(tournament: Tournament, effect: Effect) -> List<Text> {
   amount = effect.excess.abs().with_noun("point")
   direction = if effect.excess > 0 { "too many" } else { "too few" }
-  [
+  var row: List<Text> = [
     "Round {effect.played.round}",
-    describe(players, effect.played.pairing),
-    "{players[effect.player].name} had {amount} {direction}",
+    describe(tournament.players, effect.played.pairing),
+    "{tournament.players[effect.player].name} had {amount} {direction}",
   ]
+  if effect.played.pairing.scrapped_by is some(draw) { row.push(scrapped_at(tournament, draw)) }
+  row
+}
+
+fn scrapped_at(tournament: Tournament, draw: DrawId) -> Text {
+  "scrapped at line {tournament.draws[draw].line}"
 }
 
 pub fn wrong_groups(tournament: Tournament, cards: [Scorecard]) -> Text {

@@ -1,6 +1,6 @@
 // Works out which matches a wrong score affected, and who was drawn from the wrong points group.
 import ./pairing { DrawId, Pairing, PlayerId, View }
-import ./scorecard { Played, Scorecard }
+import ./scorecard { Played, Scorecard, is_blamable }
 
 // The spec's condition, in terms of the log's entries: one gave a score, it was the last one before
 // the draw, and a later one changed it.
@@ -76,10 +76,16 @@ pub fn is_affected(cards: [Scorecard], played: Played) -> Bool {
 pub data Effect { played: Played, player: PlayerId, excess: Int }
 
 // One of the source's own players took wrong points from it into a match of a later round.
-spec fn is_effect_of(cards: [Scorecard], source: Played, effect: Effect) -> Bool {
+spec fn is_effect_of(
+  cards: [Scorecard],
+  tables: [List<Played>],
+  source: Played,
+  effect: Effect,
+) -> Bool {
   source.pairing.seats(effect.player)
     and cards.get(effect.player) is some(card)
-    and card.played.has(effect.played)
+    and tables.get(effect.player) is some(own)
+    and own.has(effect.played)
     and effect.played.round > source.round
     and effect.excess == wrong_points(source.pairing, effect.player, effect.played.pairing.draw)
     and effect.excess != 0
@@ -87,38 +93,39 @@ spec fn is_effect_of(cards: [Scorecard], source: Played, effect: Effect) -> Bool
 }
 
 // Returns what the wrong scores of one match did to later ones, in the order of the rounds.
-pub fn effects_of(cards: [Scorecard], source: Played) -> List<Effect> {
+// `tables` has each player's blamable tables.
+pub fn effects_of(cards: [Scorecard], tables: [List<Played>], source: Played) -> List<Effect> {
   // A score is only blamed for matches that were paired while it was in force.
   claim every effect in result {
     had_score_later_corrected(source.pairing, effect.played.pairing.draw)
   }
 
-  claim every effect in result { is_effect_of(cards, source, effect) }
+  claim every effect in result { is_effect_of(cards, tables, source, effect) }
   claim every effect: Effect {
-    if is_effect_of(cards, source, effect) { result.has(effect) }
+    if is_effect_of(cards, tables, source, effect) { result.has(effect) }
   }
 
-  // It's never blamed for a match between other players, or for one that was scrapped.
-  claim if every player, card in cards { card.player == player } {
-    every effect in result {
-      effect.played.pairing.seats(effect.player) and effect.played.pairing.survives()
-    }
+  // It's never blamed for a match between other players, or for a scrapped one that had no result.
+  claim if every player, own in tables {
+    every each in own { is_blamable(each.pairing, player) }
+  } {
+    every effect in result { is_blamable(effect.played.pairing, effect.player) }
   }
 
   var effects = List<Effect>()
   players = source.pairing.players()
   for side, player in players {
     invariant every effect: Effect {
-      if is_effect_of(cards, source, effect) and players[..side].has(effect.player) {
+      if is_effect_of(cards, tables, source, effect) and players[..side].has(effect.player) {
         effects.has(effect)
       }
     }
 
-    for at, played in cards[player].played {
+    for at, played in tables[player] {
       invariant every effect: Effect {
         is_done = players[..side].has(effect.player)
-          or effect.player == player and cards[player].played[..at].has(effect.played)
-        if is_effect_of(cards, source, effect) and is_done { effects.has(effect) }
+          or effect.player == player and tables[player][..at].has(effect.played)
+        if is_effect_of(cards, tables, source, effect) and is_done { effects.has(effect) }
       }
 
       excess = excess_points(source.pairing, player, played.pairing.draw)

@@ -1,5 +1,5 @@
 import ./layout { describe }
-import ./scorecard { all_played, scorecards }
+import ./scorecard { all_played, blamable_tables, scorecards }
 import ./tournament { Tournament, replay }
 
 const second_draw = "pair 2\nmatch A vs C\nbye B\nmatch D vs E"
@@ -18,7 +18,7 @@ fn affected(lines: [Str]) -> List<Text> {
   cards = scorecards(tournament)
   matches = all_played(tournament)
   marked = matches.filter(played => is_affected(cards, played))
-  effects = matches.flat_map(source => effects_of(cards, source))
+  effects = matches.flat_map(source => effects_of(cards, blamable_tables(tournament), source))
   expect marked == matches.filter(played => effects.any(effect => effect.played == played))
   marked.map(played => "{played.round}: {describe(tournament.players, played.pairing)}")
 }
@@ -72,6 +72,36 @@ test "two wrong scores can cancel out" {
   third_draw = "pair 3\nmatch A vs D\nmatch C vs E"
   lines = [a_wins, second_draw, "result 2 C 2-0 A", third_draw, reversal, "reverse 2 A vs C"]
   expect affected(lines) == ["2: A vs C", "2: B (bye)", "3: C vs E"]
+}
+
+// Returns the scrapped matches that A's first score is blamed for.
+fn blamed_though_scrapped(lines: [Str]) -> List<Text> {
+  tournament = after_first_draw(lines)
+  source = all_played(tournament)[0]
+  effects = effects_of(scorecards(tournament), blamable_tables(tournament), source)
+  scrapped = effects.map(effect => effect.played).filter(played => not played.pairing.survives())
+  scrapped.map(played => "{played.round}: {describe(tournament.players, played.pairing)}")
+}
+
+test "a scrapped table is blamed on a score only if it ever had a result" {
+  slip = "result 2 A 2-0 C"
+  lines = each("{slip}\npair 2", "pair 2\n{slip}", "{slip}\nretract 2 A vs C\npair 2")
+  expect blamed_though_scrapped([a_wins, second_draw, lines, reversal]) == ["2: A vs C"]
+  expect blamed_though_scrapped([a_wins, second_draw, "pair 2", reversal]).is_empty()
+}
+
+test "a scrapped match is judged by the draw that first paired it, though it stood through another" {
+  stands = "result 2 A 2-0 C\n{second_draw}"
+  expect blamed_though_scrapped([a_wins, second_draw, reversal, stands, "pair 2"]) == ["2: A vs C"]
+  expect blamed_though_scrapped([a_wins, second_draw, reversal, stands, "pair 2", reversal])
+    .is_empty()
+}
+
+test "wrong scores that cancel out aren't blamed for a scrapped match" {
+  third_round = "pair 3\nmatch A vs D\nresult 3 A 2-0 D\npair 3"
+  lines = [a_wins, second_draw, "result 2 C 2-0 A", third_round, reversal]
+  expect blamed_though_scrapped(lines) == ["3: A vs D"]
+  expect blamed_though_scrapped([lines.join("\n"), "reverse 2 A vs C"]).is_empty()
 }
 
 // Returns the group that A was drawn from for A's last match.

@@ -34,6 +34,41 @@ pub fn all_played(tournament: Tournament) -> List<Played> {
   played
 }
 
+// Returns the tables that a wrong score can be blamed for, player by player. Those are the ones
+// that survive, and the scrapped matches that ever had a result, in the order that they were drawn.
+pub fn blamable_tables(tournament: Tournament) -> List<List<Played>> {
+  claim result.size == tournament.players.size
+  claim every player, tables in result {
+    every each in tables {
+      is_blamable(each.pairing, player)
+        and tournament.rounds.get(each.round - 1) is some(round)
+        and round.pairings.has(each.pairing)
+    }
+  }
+
+  claim every player, tables in result {
+    every at, round in tournament.rounds {
+      every pairing in round.pairings {
+        if is_blamable(pairing, player) { tables.has(Played { round: at + 1, pairing }) }
+      }
+    }
+  }
+
+  var tables = List.filled(tournament.players.size, List<Played>())
+  for at, round in tournament.rounds {
+    for pairing in round.pairings {
+      if not pairing.survives() and pairing.entries.is_empty() { continue }
+      for player in pairing.players() { tables[player].push(Played { round: at + 1, pairing }) }
+    }
+  }
+
+  tables
+}
+
+pub spec fn is_blamable(pairing: Pairing, player: PlayerId) -> Bool {
+  pairing.seats(player) and (pairing.scrapped_by is none or pairing.entries.size > 0)
+}
+
 // A match whose score doesn't count, and the draw that scrapped it.
 pub data Uncounted { round: Int, pairing: Pairing, scrapped_by: DrawId }
 
