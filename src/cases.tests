@@ -1251,3 +1251,250 @@ test "a wrong score is blamed for a match that was played and then scrapped" {
 
     """
 }
+
+test "scrapped and surviving matches are blamed in the order that they were paired" {
+  log = """
+    enter Ann
+    enter Bo
+    enter Cy
+    enter Di
+    pair 1
+    match Ann vs Bo
+    match Cy vs Di
+    result 1 Cy 2-1 Di
+    result 1 Ann 2-0 Bo
+    pair 2
+    match Ann vs Cy
+    match Bo vs Di
+    result 2 Bo 2-1 Di
+    result 2 Ann 2-0 Cy
+    retract 2 Bo vs Di
+    pair 2
+    match Ann vs Di
+    match Bo vs Cy
+    result 2 Ann 2-1 Di
+    result 2 Cy 2-0 Bo
+    reverse 1 Ann vs Bo
+    """
+  expect report_on(log) == """
+    Round 1
+    =======
+    Paired at line 5, with everyone on 0 points.
+
+    Played:
+      Ann 0-2 Bo  corrected at line 21
+      Cy 2-1 Di
+
+    Round 2
+    =======
+    Paired at line 10, on these standings:
+      Place  Player  Points    OMW%     GW%    OGW%
+          1  Ann          3   33.33  100.00   33.33
+          2  Cy           3   33.33   66.67   33.33
+          3  Bo           0  100.00   33.33  100.00
+          4  Di           0  100.00   33.33   66.67
+
+    Paired again at line 16, on these standings:
+      Place  Player  Points    OMW%     GW%    OGW%
+          1  Ann          3   33.33  100.00   33.33
+          2  Cy           3   33.33   66.67   33.33
+          3  Bo           0  100.00   33.33  100.00
+          4  Di           0  100.00   33.33   66.67
+
+    Played:
+      Ann 2-1 Di  AFFECTED
+      Bo 0-2 Cy   AFFECTED
+
+    Scrapped:
+      Ann 2-0 Cy  at line 16
+      Bo vs Di    at line 16
+
+    Corrected scores
+    ================
+    Round 1, Ann vs Bo:
+      line 9   Ann 2-0 Bo  in force at 2 draws: line 10, line 16
+      line 21  Ann 0-2 Bo
+    It affected:
+      Round 2  Ann vs Cy  Ann had 3 points too many  scrapped at line 16
+      Round 2  Ann vs Di  Ann had 3 points too many
+      Round 2  Bo vs Di   Bo had 3 points too few    scrapped at line 16
+      Round 2  Bo vs Cy   Bo had 3 points too few
+
+    Round 2, Bo vs Di, scrapped at line 16:
+      line 13  Bo 2-1 Di
+      line 15  retracted
+
+    Wrong points groups
+    ===================
+      Round  Match      Paired on  Really on  Why
+          2  Ann vs Di  3 vs 0     0 vs 0     Ann's round 1 score was wrong
+          2  Bo vs Cy   0 vs 3     3 vs 3     Bo's round 1 score was wrong
+
+    Changed places and tiebreaks
+    ============================
+    With each score as it was first entered -> as it was corrected:
+       Place  Player  Points             OMW%             GW%            OGW%
+           1  Cy           6   33.33 -> 41.67           80.00  33.33 -> 41.67
+      3 -> 2  Bo      0 -> 3  100.00 -> 75.00  33.33 -> 50.00  80.00 -> 60.00
+      1 -> 3  Ann     6 -> 3   33.33 -> 41.67  80.00 -> 40.00  33.33 -> 41.67
+      3 -> 4  Di           0  100.00 -> 75.00           33.33  80.00 -> 60.00
+
+    Final places
+    ============
+      Place  Player  Points   OMW%    GW%   OGW%
+          1  Cy           6  41.67  80.00  41.67
+          2  Bo           3  75.00  50.00  60.00
+          3  Ann          3  41.67  40.00  41.67
+          4  Di           0  75.00  33.33  60.00
+
+    These scores don't count, because their matches were scrapped:
+      Round 2  Ann 2-0 Cy  at line 16
+
+    """
+}
+
+test "a replayed match keeps its first score on show" {
+  log = """
+    enter Ann
+    enter Bo
+    enter Cy
+    enter Di
+    pair 1
+    match Ann vs Bo
+    match Cy vs Di
+    result 1 Cy 2-1 Di
+    result 1 Ann 2-0 Bo
+    retract 1 Ann vs Bo
+    amend 1
+    match Ann vs Bo
+    result 1 Bo 2-0 Ann
+    """
+  expect report_on(log) == """
+    Round 1
+    =======
+    Paired at line 5, with everyone on 0 points.
+
+    Amended at line 11, with everyone on 0 points.
+
+    Played:
+      Cy 2-1 Di
+      Ann 0-2 Bo  paired at line 11
+
+    Scrapped:
+      Ann vs Bo  at line 11
+
+    Corrected scores
+    ================
+    Round 1, Ann vs Bo, scrapped at line 11:
+      line 9   Ann 2-0 Bo
+      line 10  retracted
+
+    Wrong points groups
+    ===================
+    None.
+
+    Changed places and tiebreaks
+    ============================
+    None.
+
+    Final places
+    ============
+      Place  Player  Points    OMW%     GW%    OGW%
+          1  Bo           3   33.33  100.00   33.33
+          2  Cy           3   33.33   66.67   33.33
+          3  Ann          0  100.00   33.33  100.00
+          4  Di           0  100.00   33.33   66.67
+
+    """
+}
+
+test "a scrapped match's history says nothing of draws or of what it affected" {
+  log = """
+    enter Ann
+    enter Bo
+    enter Cy
+    enter Di
+    pair 1
+    match Ann vs Bo
+    match Cy vs Di
+    result 1 Cy 2-1 Di
+    result 1 Ann 2-0 Bo
+    pair 1
+    match Ann vs Cy
+    match Bo vs Di
+    result 1 Ann 2-0 Cy
+    result 1 Bo 2-1 Di
+    pair 2
+    match Ann vs Bo
+    match Cy vs Di
+    result 2 Ann 2-1 Bo
+    result 2 Cy 2-0 Di
+    reverse 1 Ann vs Bo
+    correct 1 Ann 2-1 Cy
+    """
+  expect report_on(log) == """
+    Round 1
+    =======
+    Paired at line 5, with everyone on 0 points.
+
+    Paired again at line 10, with everyone on 0 points.
+
+    Played:
+      Ann 2-1 Cy  corrected at line 21
+      Bo 2-1 Di
+
+    Scrapped:
+      Ann 0-2 Bo  at line 10
+      Cy 2-1 Di   at line 10
+
+    Round 2
+    =======
+    Paired at line 15, on these standings:
+      Place  Player  Points    OMW%     GW%    OGW%
+          1  Ann          3   33.33  100.00   33.33
+          2  Bo           3   33.33   66.67   33.33
+          3  Cy           0  100.00   33.33  100.00
+          4  Di           0  100.00   33.33   66.67
+
+    Played:
+      Ann 2-1 Bo
+      Cy 2-0 Di
+
+    Corrected scores
+    ================
+    Round 1, Ann vs Bo, scrapped at line 10:
+      line 9   Ann 2-0 Bo
+      line 20  Ann 0-2 Bo
+
+    Round 1, Ann vs Cy:
+      line 13  Ann 2-0 Cy  in force at 1 draw: line 15
+      line 21  Ann 2-1 Cy
+    It affected no match.
+
+    Wrong points groups
+    ===================
+    None.
+
+    Changed places and tiebreaks
+    ============================
+    With each score as it was first entered -> as it was corrected:
+       Place  Player  Points   OMW%             GW%            OGW%
+           1  Ann          6  50.00  80.00 -> 66.67  50.00 -> 55.00
+           2  Cy           3  66.67  50.00 -> 60.00  56.67 -> 50.00
+      2 -> 3  Bo           3  66.67           50.00  56.67 -> 50.00
+           4  Di           0  50.00           33.33  50.00 -> 55.00
+
+    Final places
+    ============
+      Place  Player  Points   OMW%    GW%   OGW%
+          1  Ann          6  50.00  66.67  55.00
+          2  Cy           3  66.67  60.00  50.00
+          3  Bo           3  66.67  50.00  50.00
+          4  Di           0  50.00  33.33  55.00
+
+    These scores don't count, because their matches were scrapped:
+      Round 1  Ann 0-2 Bo  at line 10
+      Round 1  Cy 2-1 Di   at line 10
+
+    """
+}
