@@ -392,6 +392,11 @@ fn Model.played_row(self, played: Match) -> Text {
   "{title_with_score(played)} {notes.join("; ")}".trim()
 }
 
+fn Model.history_heading(self, source: Match) -> Text {
+  fate = @scrapped_at(source).map(line => ", scrapped at line {line}") else ""
+  "Round {source.round}, {title(source, "vs")}{fate}:"
+}
+
 // A wrong slip was in force at each draw whose scoresheet has it as the match's latest.
 fn Model.history(self, source: Match) -> List<Text> {
   var rows = List<Text>()
@@ -598,9 +603,13 @@ test "the report agrees with a plain model" (seed: u64) {
 
   corrected = model.matches.filter(each => each.slips.size > 1)
   expect printed.lines().count(line => line.starts_with("It affected")) == corrected.size
-  for source in corrected {
-    expect rows_under(printed, "Round {source.round}, {title(source, "vs")}:")
-      == model.history(source)
+  changed = model.surviving_or_played().filter(each => each.slips.size > 1)
+  expect printed.lines()
+      .filter(line => line.starts_with("Round ") and line.ends_with(":"))
+      .map(line => "{line}")
+    == changed.map(source => model.history_heading(source))
+  for source in changed {
+    expect rows_under(printed, model.history_heading(source)) == model.history(source)
   }
 
   draws = printed.lines().filter(line => not line.starts_with(" ") and line.contains(" at line "))
@@ -608,6 +617,21 @@ test "the report agrees with a plain model" (seed: u64) {
 
   missing = model.matches.count(each => each.score is none)
   expect printed.contains("provisional: there's no result for {missing} match") == (missing > 0)
+}
+
+test "every score that was ever entered is shown under its round" (seed: u64) {
+  log = careless_tournament(seed).log
+  printed = report.write(replay(log.join("\n")))
+  for line in log {
+    ["result" | "correct", round, a, games_text, b] = line.words().list() else continue
+    counts = games_text.split('-').list()
+    turned = ([counts[1], counts[0]] + counts[2..]).join("-")
+    shown = ["{a} {games_text} {b} ", "{b} {turned} {a} "]
+    section = printed.cut_text("Round {round}\n").1 else panic("every round has a section")
+    own = section.cut_text("\n=======").0
+    rows = rows_under(own, "") + rows_under(printed, "Round {round}, ")
+    expect rows.any(row => shown.any(text => "{row} ".contains(text)))
+  }
 }
 
 test "the section on prizes agrees with the model" (seed: u64) {
