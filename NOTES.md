@@ -23,6 +23,7 @@ None.
 12. A disqualified player has no final place and is due no prize, and the other places leave no gap
     for them.
 13. Disqualifying someone never changes anyone's points or tiebreaks.
+14. Every score that was ever entered appears somewhere in the report.
 
 ## Other rules
 - A match's last score is taken as the true one. If a correction is undone, it was the mistake.
@@ -42,6 +43,8 @@ None.
 - A match that an earlier draw scrapped never comes back, even if the same two players meet again.
 - A slip for a scrapped match is accepted, and counts for nothing. But the match has then had a
   result, so a wrong score can be blamed for it.
+- The blocks under Corrected scores go by round, and then in the order that their matches were first
+  paired, whether or not they were scrapped.
 - Under `It affected:`, rows go by round, then by player as the heading names them, and then in the
   order that they were first paired.
 - A draw with no tables is accepted, since a round can be called off.

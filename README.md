@@ -74,7 +74,8 @@ too many" is that score's share alone, and a total that was wrong is under Wrong
 
 A corrected score also lists the scrapped matches that it affected, if they ever had a result, each
 with `scrapped at line N`. Only surviving tables are marked AFFECTED or listed under Wrong points
-groups.
+groups. A scrapped match whose own score was changed or retracted has its history under Corrected
+scores too, with nothing on what it affected, since no later round was drawn on it.
 
 Final places ends with a list of the scores that don't count because their matches were scrapped, if
 there are any, each with the line of the draw that scrapped it.

@@ -188,7 +188,9 @@ test "an amendment keeps a scored match, and replays a retracted one" {
 
     Corrected scores
     ================
-    None.
+    Round 1, Cy vs Di, scrapped at line 11:
+      line 9   Cy 2-0 Di
+      line 10  retracted
 
     Wrong points groups
     ===================

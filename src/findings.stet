@@ -4,17 +4,23 @@ import ./layout {
   columns, comparison_row, describe, section, standings_alignments, standings_headings,
 }
 import ./pairing { DrawId, Pairing }
-import ./scorecard { Scorecard, all_played, blamable_tables }
+import ./scorecard { Scorecard, all_corrected, all_played, blamable_tables }
 import ./standings { Standing, Tiebreak, rank }
 import ./tournament { Player, Tournament }
 
 pub fn corrected_scores(tournament: Tournament, cards: [Scorecard]) -> Text {
   tables = blamable_tables(tournament)
   var blocks = List<Text>()
-  for source in all_played(tournament) {
-    if source.pairing.entries.size < 2 { continue }
-
+  for source in all_corrected(tournament) {
     heading = "Round {source.round}, {describe(tournament.players, source.pairing)}"
+    history = score_history(tournament, source.pairing)
+
+    // No later round was drawn on a scrapped match, so it can't have affected any.
+    if source.pairing.scrapped_by is some(draw) {
+      blocks.push("{heading}, {scrapped_at(tournament, draw)}:\n{history}")
+      continue
+    }
+
     effects = effects_of(cards, tables, source).map(effect => effect_row(tournament, effect))
     outcome = if effects.is_empty() {
       "It affected no match.\n"
@@ -22,7 +28,7 @@ pub fn corrected_scores(tournament: Tournament, cards: [Scorecard]) -> Text {
       "It affected:\n{columns(effects)}"
     }
 
-    blocks.push("{heading}:\n{score_history(tournament, source.pairing)}{outcome}")
+    blocks.push("{heading}:\n{history}{outcome}")
   }
 
   if blocks.is_empty() { blocks.push("None.\n") }
@@ -41,7 +47,7 @@ fn score_history(tournament: Tournament, pairing: Pairing) -> Text {
     }
 
     var row: List<Text> = ["line {entry.line}", entered]
-    if entry.score is not none and entry.score != pairing.final_score() {
+    if pairing.survives() and entry.score is not none and entry.score != pairing.final_score() {
       draws = tournament.draws[entry.next_draw..pairing.entries[at + 1].next_draw]
       lines = draws.filter(draw => draw.round > own_round).map(draw => "line {draw.line}")
       if not lines.is_empty() {

@@ -579,6 +579,8 @@ fn rows_under(printed: Str, words: Str) -> List<Text> {
   rows
 }
 
+fn is_history_heading(line: Text) -> Bool { line.starts_with("Round ") and line.ends_with(":") }
+
 test "the report agrees with a plain model" (seed: u64) {
   model = careless_tournament(seed)
   printed = "{report.write(replay(model.log.join("\n"))).cut_text(prizes_heading).0}"
@@ -604,15 +606,13 @@ test "the report agrees with a plain model" (seed: u64) {
   corrected = model.matches.filter(each => each.slips.size > 1)
   expect printed.lines().count(line => line.starts_with("It affected")) == corrected.size
   changed = model.surviving_or_played().filter(each => each.slips.size > 1)
-  expect printed.lines()
-      .filter(line => line.starts_with("Round ") and line.ends_with(":"))
-      .map(line => "{line}")
-    == changed.map(source => model.history_heading(source))
+  headings = printed.lines().filter(line => not line.starts_with(" ")).map(line => "{line}")
+  expect headings.filter(is_history_heading) == changed.map(source => model.history_heading(source))
   for source in changed {
     expect rows_under(printed, model.history_heading(source)) == model.history(source)
   }
 
-  draws = printed.lines().filter(line => not line.starts_with(" ") and line.contains(" at line "))
+  draws = headings.filter(line => line.contains(" at line ") and not is_history_heading(line))
   expect draws.map(line => "{line.cut(',').0}") == model.draw_headings
 
   missing = model.matches.count(each => each.score is none)

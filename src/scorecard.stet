@@ -34,6 +34,32 @@ pub fn all_played(tournament: Tournament) -> List<Played> {
   played
 }
 
+// Returns every match whose score was ever changed or retracted, even if it was scrapped, in the
+// order that they were drawn.
+pub fn all_corrected(tournament: Tournament) -> List<Played> {
+  // Every score that was ever entered is either its match's last, or on a match in this list.
+  claim every at, round in tournament.rounds {
+    every pairing in round.pairings {
+      if pairing.entries.size > 1 { result.has(Played { round: at + 1, pairing }) }
+    }
+  }
+
+  claim every each in result {
+    each.pairing.entries.size > 1
+      and tournament.rounds.get(each.round - 1) is some(round)
+      and round.pairings.has(each.pairing)
+  }
+
+  var corrected = List<Played>()
+  for at, round in tournament.rounds {
+    for pairing in round.pairings {
+      if pairing.entries.size > 1 { corrected.push(Played { round: at + 1, pairing }) }
+    }
+  }
+
+  corrected
+}
+
 // Returns the tables that a wrong score can be blamed for, player by player. Those are the ones
 // that survive, and the scrapped matches that ever had a result, in the order that they were drawn.
 pub fn blamable_tables(tournament: Tournament) -> List<List<Played>> {
