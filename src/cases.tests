@@ -1500,3 +1500,130 @@ test "a scrapped match's history says nothing of draws or of what it affected" {
 
     """
 }
+
+test "an award before any prize list says that it handed out nothing" {
+  log = """
+    enter Ann
+    enter Bo
+    enter Cy
+    enter Di
+    pair 1
+    match Ann vs Bo
+    match Cy vs Di
+    result 1 Cy 2-1 Di
+    result 1 Ann 2-0 Bo
+    award
+    prizes 60 30
+    """
+  expect report_on(log) == """
+    Round 1
+    =======
+    Paired at line 5, with everyone on 0 points.
+
+    Played:
+      Ann 2-0 Bo
+      Cy 2-1 Di
+
+    Corrected scores
+    ================
+    None.
+
+    Wrong points groups
+    ===================
+    None.
+
+    Changed places and tiebreaks
+    ============================
+    None.
+
+    Final places
+    ============
+      Place  Player  Points    OMW%     GW%    OGW%
+          1  Ann          3   33.33  100.00   33.33
+          2  Cy           3   33.33   66.67   33.33
+          3  Bo           0  100.00   33.33  100.00
+          4  Di           0  100.00   33.33   66.67
+
+    Prizes
+    ======
+    The award at line 10 came before any prize list, so it handed out nothing.
+    Prize list at line 11: 60.00, 30.00
+
+    As awarded at line 10 -> now:
+      Place  Player  Points    OMW%     GW%    OGW%
+          1  Ann          3   33.33  100.00   33.33
+          2  Cy           3   33.33   66.67   33.33
+          3  Bo           0  100.00   33.33  100.00
+          4  Di           0  100.00   33.33   66.67
+
+    Accounts:
+      Place  Player  Awarded  Holds    Due
+          1  Ann        0.00   0.00  60.00  is owed 60.00
+          2  Cy         0.00   0.00  30.00  is owed 30.00
+
+    Of 90.00 in prizes, 0.00 is left over.
+    The shop owes 90.00, and is owed 0.00.
+
+    """
+}
+
+test "each prize list is shown as it was read, with the line that replaced it" {
+  log = """
+    enter Ann
+    enter Bo
+    enter Cy
+    enter Di
+    pair 1
+    match Ann vs Bo
+    match Cy vs Di
+    result 1 Cy 2-1 Di
+    result 1 Ann 2-0 Bo
+    prizes 60
+    prizes 30
+    prizes 1 000 500
+    """
+  expect report_on(log) == """
+    Round 1
+    =======
+    Paired at line 5, with everyone on 0 points.
+
+    Played:
+      Ann 2-0 Bo
+      Cy 2-1 Di
+
+    Corrected scores
+    ================
+    None.
+
+    Wrong points groups
+    ===================
+    None.
+
+    Changed places and tiebreaks
+    ============================
+    None.
+
+    Final places
+    ============
+      Place  Player  Points    OMW%     GW%    OGW%
+          1  Ann          3   33.33  100.00   33.33
+          2  Cy           3   33.33   66.67   33.33
+          3  Bo           0  100.00   33.33  100.00
+          4  Di           0  100.00   33.33   66.67
+
+    Prizes
+    ======
+    Prize list at line 10, replaced at line 11: 60.00
+    Prize list at line 11, replaced at line 12: 30.00
+    Prize list at line 12: 1.00, 0.00, 500.00
+
+    Accounts:
+      Place  Player  Awarded  Holds     Due
+          1  Ann        0.00   0.00    1.00  is owed 1.00
+          3  Bo         0.00   0.00  500.00  is owed 500.00
+
+    Of 501.00 in prizes, 0.00 is left over.
+    The shop owes 501.00, and is owed 0.00.
+
+    """
+}
