@@ -55,6 +55,7 @@ data Model {
   scrapped: List<(Match, Int)> = [],      // Each has the line of the draw that scrapped it.
   left_out: Map<Int, List<Int>> = Map(),  // These are the players who had no seat in each round.
   prizes: List<Int> = [],                 // All money is in cents.
+  prize_readings: List<Text> = [],        // These are the lines that Prizes begins with.
   awarded: Awarded? = none,
   holds: List<Int> = List.filled(max_players, 0),
 }
@@ -313,6 +314,11 @@ fn Model.handle_prizes(edit self, edit rng: Rng) {
   if rng.below(3) == 0 {
     @prizes = List.filled_by(1 + rng.below(max_players + 1), _ => random_cents(edit rng))
     @log.push("prizes {@prizes.map(money).join(" ")}")
+    if edit @prize_readings.last() is some(earlier) {
+      earlier = earlier.replace(":", ", replaced at line {@log.size}:")
+    }
+
+    @prize_readings.push("Prize list at line {@log.size}: {@prizes.map(money).join(", ")}")
   } else if @awarded is not none {
     player = rng.below(@is_active.size)
     cents = random_cents(edit rng)
@@ -321,6 +327,12 @@ fn Model.handle_prizes(edit self, edit rng: Rng) {
     @log.push("{if change < 0 { "reclaim" } else { "pay" }} {money(change.abs())} P{player}")
   } else if @round > 0 and rng.below(2) == 0 {
     @log.push("award")
+    if @prizes.is_empty() {
+      @prize_readings.push(
+        "The award at line {@log.size} came before any prize list, so it handed out nothing."
+      )
+    }
+
     cents = @shares()
     for player, share in cents { @holds[player] = share }
     @awarded = Awarded { line: @log.size, sheet: @matches, placings: @placings(@matches), cents }
@@ -643,6 +655,8 @@ test "the section on prizes agrees with the model" (seed: u64) {
   }
 
   expect not model.prizes.is_empty() or model.awarded is not none
+  expect printed.cut_text("\n\n").0 == model.prize_readings.join("\n")
+
   var blocks = List<Text>()
   if model.awarded is some(awarded) {
     blocks.push("As awarded at line {awarded.line} -> now:")
