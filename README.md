@@ -52,6 +52,9 @@ is a comment. Anywhere else, only a `#` that's a word by itself starts one, so `
 are two players. A name can't have the word `vs` or a score in it. An amount is digits,
 optionally with a point and one or two more, from 0 to 1000000.
 
+Write the whole prize list on one line, before the `award`, with no space inside an amount. A second
+`prizes` line replaces the first, an award with no list hands out nothing, and `1 000` is two prizes.
+
 ## Reading the report
 A win is worth 3 points and a tied match 1. A bye is a 2-0 win with no opponent. Players on the same
 points are ranked by these, in order, and share a place if they're level on all three:
@@ -80,11 +83,12 @@ scores too, with nothing on what it affected, since no later round was drawn on 
 Final places ends with a list of the scores that don't count because their matches were scrapped, if
 there are any, each with the line of the draw that scrapped it.
 
-If the log has `prizes` or `award`, the report ends with **Prizes**. After an award, that compares
-the standings then with the final ones, and lists the matches and byes that have counted differently
-since, with a `-` where one didn't count. Its accounts show what each player was **awarded**, what
-they **hold** after payments and reclaims, what they're **due** on the final places and the last
-prize list, and so what they owe or are owed.
+If the log has `prizes` or `award`, the report ends with **Prizes**. That begins with each prize list
+as it was read, and says if the award came before any. After an award, it compares the standings
+then with the final ones, and lists the matches and byes that have counted differently since, with a
+`-` where one didn't count. Its accounts show what each player was **awarded**, what they **hold**
+after payments and reclaims, what they're **due** on the final places and the last prize list, and
+so what they owe or are owed.
 
 Players who share a place pool the prizes of the places that they cover, so three in 2nd pool the
 2nd, 3rd and 4th. Each gets the same, rounded down to 0.01. The odd cents, and the prizes for places

@@ -20,12 +20,12 @@ pub fn settle(tournament: Tournament, standings: [Standing]) -> Settlement {
     (account.player, account.place) == (standings[at].player, standings[at].place)
       and account.awarded == tournament.awarded_to(account.player)
       and account.holds == tournament.held_by(account.player)
-      and account.due.units == share_for(tournament.prizes, places, account.place)
+      and account.due.units == share_for(tournament.prizes(), places, account.place)
   }
 
   // The amounts due and what's left over add up to the list, and none of them is negative.
   claim result.accounts.sum(account => account.due.units) + result.left_over.units
-    == cents_in(tournament.prizes)
+    == cents_in(tournament.prizes())
   claim result.left_over >= 0 and every account in result.accounts { account.due >= 0 }
 
   // A disqualified player is due nothing.
@@ -40,7 +40,7 @@ pub fn settle(tournament: Tournament, standings: [Standing]) -> Settlement {
     }
   }
 
-  shares = share_out(tournament.prizes, standings.map(standing => standing.place))
+  shares = share_out(tournament.prizes(), standings.map(standing => standing.place))
   accounts = List.filled_by(standings.size, at => Account {
     player: standings[at].player,
     place: standings[at].place,

@@ -29,10 +29,10 @@ pub spec fn Award.goes_by(self, rounds: [Round], prizes: [Amount]) -> Bool {
 // Goes by the final places that the log would give if it ended here.
 pub fn Award.new(tournament: Tournament, line: Int) -> Award {
   claim identical(result.standings, final_standings(tournament, scorecards(tournament)))
-  claim result.line == line and result.goes_by(tournament.rounds, tournament.prizes)
+  claim result.line == line and result.goes_by(tournament.rounds, tournament.prizes())
 
   standings = final_standings(tournament, scorecards(tournament))
-  shares = share_out(tournament.prizes, standings.map(standing => standing.place))
+  shares = share_out(tournament.prizes(), standings.map(standing => standing.place))
   var amounts = Map<PlayerId, Money>()
   for at, standing in standings { amounts[standing.player] = shares.amounts[at] }
   Award { line, standings, rounds: tournament.rounds, amounts }

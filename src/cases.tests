@@ -410,6 +410,9 @@ test "shared places pool the last list's prizes, and the odd cents are left over
 
     Prizes
     ======
+    Prize list at line 1, replaced at line 16: 100.00
+    Prize list at line 16: 50.00, 30.00, 20.00, 2.50, 0.00, 0.01, 7.00
+
     Accounts:
       Place  Player  Awarded  Holds    Due
           1  Ann        0.00   0.00  33.33  is owed 33.33
@@ -506,6 +509,8 @@ test "an award with no prize list gives nothing, and a restored score has no row
 
     Prizes
     ======
+    The award at line 7 came before any prize list, so it handed out nothing.
+
     As awarded at line 7 -> now:
       Place  Player  Points    OMW%     GW%    OGW%
           1  Bo           3   33.33  100.00   33.33
@@ -589,6 +594,8 @@ test "a score that's reversed after the award moves a third player's prize" {
 
     Prizes
     ======
+    Prize list at line 5: 60.00, 30.00, 10.00
+
     As awarded at line 16 -> now:
        Place  Player  Points            OMW%             GW%            OGW%
       2 -> 1  Cy      3 -> 6  66.67 -> 41.67  50.00 -> 66.67  56.67 -> 46.67
@@ -672,6 +679,9 @@ test "a late result, a new player and a new list all follow the award" {
 
     Prizes
     ======
+    Prize list at line 6, replaced at line 18: 30.00, 20.00, 10.00
+    Prize list at line 18: 40.00, 20.00, 10.00
+
     As awarded at line 12 -> now:
        Place  Player  Points         OMW%              GW%         OGW%
       4 -> 1  Di      0 -> 3   - -> 33.33      - -> 100.00   - -> 33.33
@@ -752,6 +762,8 @@ test "payments and reclaims change what players hold" {
 
     Prizes
     ======
+    Prize list at line 4: 25.00, 10.00
+
     As awarded at line 9 -> now:
        Place  Player   Points             OMW%              GW%             OGW%
       3 -> 1  Table 2  0 -> 3  100.00 -> 33.33  33.33 -> 100.00   66.67 -> 33.33
@@ -844,6 +856,8 @@ test "a disqualified winner's prize goes to those below" {
 
     Prizes
     ======
+    Prize list at line 5: 40.00, 20.00, 10.00, 5.00
+
     Accounts:
       Place  Player  Awarded  Holds    Due
           1  Cy         0.00   0.00  40.00  is owed 40.00
@@ -1096,6 +1110,8 @@ test "a disqualified player takes no part in a pool, but can be paid" {
 
     Prizes
     ======
+    Prize list at line 7: 50.00, 25.01, 10.00
+
     As awarded at line 16 -> now:
       Place  Player  Points    OMW%     GW%    OGW%
           1  Ann          3   33.33  100.00   33.33

@@ -78,7 +78,7 @@ spec fn is_applied(was: Tournament, now: Tournament, line: Int, event: Event) ->
     :draw(kind, round) => is_drawn(was, now, line, kind, round)
     :seat(player, opponent) => is_seated(was, now, player, opponent)
     :score(entered) => is_scored(was, now, line, entered)
-    :prizes(amounts) => now.prizes == amounts
+    :prizes(amounts) => adds_prize_list(was, now, line, amounts)
     :award => is_awarded(was, now, line)
     :pay(amount, name) => changes_only_holding(was, now, name, amount.units)
     :reclaim(amount, name) => changes_only_holding(was, now, name, -amount.units)
@@ -219,11 +219,20 @@ spec fn changes_only_round(was: Tournament, now: Tournament, changed: Int) -> Bo
     and every at, round in was.rounds { at == changed or now.rounds[at] == round }
 }
 
+// The new list is the one in force, and the earlier ones are kept.
+spec fn adds_prize_list(was: Tournament, now: Tournament, line: Int, amounts: [Amount]) -> Bool {
+  now.prizes() == amounts
+    and now.prize_lists.last() is some(list)
+    and now.prize_lists == was.prize_lists + [list]
+    and list.line == line
+    and list.amounts == amounts
+}
+
 // The award goes by the rounds and the list as they are, and players then hold what it gave them.
 spec fn is_awarded(was: Tournament, now: Tournament, line: Int) -> Bool {
   award = now.award else return false
   award.line == line
-    and award.goes_by(was.rounds, was.prizes)
+    and award.goes_by(was.rounds, was.prizes())
     and every player: PlayerId { now.cents_held_by(player) == award.given_to(player).units }
 }
 

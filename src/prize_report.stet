@@ -13,10 +13,10 @@ import ./tournament { Player, Tournament }
 pub fn prizes_section(tournament: Tournament, cards: [Scorecard]) -> Text? {
   proved require are_cards_of(cards, tournament)
 
-  if tournament.prizes.is_empty() and tournament.award is none { return none }
+  if tournament.prize_lists.is_empty() and tournament.award is none { return none }
 
   standings = final_standings(tournament, cards)
-  var blocks = List<Text>()
+  var blocks: List<Text> = [lists_block(tournament)]
   if tournament.award is some(award) {
     blocks.push(comparison_block(tournament.players, award, standings))
     recounts = award.recounts(tournament.rounds)
@@ -28,6 +28,25 @@ pub fn prizes_section(tournament: Tournament, cards: [Scorecard]) -> Text? {
   if not listed.is_empty() { blocks.push(accounts_block(tournament.players, listed)) }
   blocks.push(totals(tournament, settlement))
   section("Prizes", blocks)
+}
+
+// Shows how each prize list was read, since the log can't say what was meant.
+fn lists_block(tournament: Tournament) -> Text {
+  lists = tournament.prize_lists
+  var block = ""
+  if tournament.award is some(award) and not lists.any(list => list.line < award.line) {
+    block.add(
+      "The award at line {award.line} came before any prize list, so it handed out nothing.\n"
+    )
+  }
+
+  for at, list in lists {
+    replaced = lists.get(at + 1).map(next => ", replaced at line {next.line}") else ""
+    amounts = list.amounts.map(amount => "{amount}").join(", ")
+    block.add("Prize list at line {list.line}{replaced}: {amounts}\n")
+  }
+
+  block
 }
 
 fn comparison_block(players: [Player], award: Award, standings: [Standing]) -> Text {
@@ -71,6 +90,6 @@ fn accounts_block(players: [Player], accounts: [Account]) -> Text {
 fn totals(tournament: Tournament, settlement: Settlement) -> Text {
   to_players = settlement.accounts.sum(account => account.owed_to_player())
   to_shop = settlement.accounts.sum(account => account.owed_to_shop())
-  "Of {total(tournament.prizes)} in prizes, {settlement.left_over} is left over.\n"
+  "Of {total(tournament.prizes())} in prizes, {settlement.left_over} is left over.\n"
     + "The shop owes {to_players}, and is owed {to_shop}.\n"
 }

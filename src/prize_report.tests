@@ -14,6 +14,8 @@ test "there are no accounts if nobody has any amount" {
   expect prizes_in(each("prizes 0 5", "prizes 0 5\nenter Ann")) == """
     Prizes
     ======
+    Prize list at line 1: 0.00, 5.00
+
     Of 5.00 in prizes, 5.00 is left over.
     The shop owes 0.00, and is owed 0.00.
 
@@ -24,6 +26,8 @@ test "a total may be more than the largest amount" {
   expect prizes_in("enter Ann\nenter Bo\nprizes 1000000 1000000 1000000") == """
     Prizes
     ======
+    Prize list at line 3: 1000000.00, 1000000.00, 1000000.00
+
     Accounts:
       Place  Player  Awarded  Holds         Due
           1  Ann        0.00   0.00  1000000.00  is owed 1000000.00
@@ -39,6 +43,8 @@ test "an award before anybody entered compares nobody" {
   expect prizes_in("pair 1\naward\n{each("", "enter Ann")}") == """
     Prizes
     ======
+    The award at line 2 came before any prize list, so it handed out nothing.
+
     As awarded at line 2 -> now:
       Place  Player  Points  OMW%  GW%  OGW%
 
@@ -46,6 +52,12 @@ test "an award before anybody entered compares nobody" {
     The shop owes 0.00, and is owed 0.00.
 
     """
+}
+
+test "a list that's repeated has a line each time, and an award on a list of 0 had a list" {
+  printed = prizes_in("prizes 0\npair 1\naward\nprizes 0") else panic("the log has prizes")
+  expect printed.lines()[2..5]
+    == ["Prize list at line 1, replaced at line 4: 0.00", "Prize list at line 4: 0.00", ""]
 }
 
 // Returns the rows of what counted differently, if these lines follow an award.
@@ -74,6 +86,8 @@ test "a player who is disqualified after the award owes what they still hold" {
   expect prizes_in("{played}\naward\ndisqualify Ann\nreclaim 15 Ann") == """
     Prizes
     ======
+    Prize list at line 3: 40.00, 10.00
+
     As awarded at line 7 -> now:
        Place  Player  Points    OMW%     GW%    OGW%
       2 -> 1  Bo           0  100.00   33.33  100.00

@@ -28,11 +28,13 @@ pub fn Draw.has_active(self, player: PlayerId) -> Bool {
   player < @roster.size and @roster[player].status is :active
 }
 
+pub data PrizeList { line: Int, amounts: List<Amount> }
+
 pub type Tournament {
   pub readonly players: List<Player> = [],
   pub readonly rounds: List<Round> = [],
   pub readonly draws: List<Draw> = [],
-  pub readonly prizes: List<Amount> = [],  // This is the latest list, or empty if there's none.
+  pub readonly prize_lists: List<PrizeList> = [],  // Each replaces the one before it.
   pub readonly award: Award? = none,
   net_paid: Map<PlayerId, Money> = Map(),  // This is what was paid, less what was reclaimed.
   ids: Map<Text, PlayerId> = Map(),
@@ -55,6 +57,11 @@ pub type Tournament {
   claim every player, paid in @net_paid {
     @award is some(award) and award.given_to(player).units + paid.units >= 0
   }
+
+// Returns the latest list, which is empty if there's none.
+pub fn Tournament.prizes(self) -> [Amount] {
+  if @prize_lists.last() is some(list) { list.amounts } else { [] }
+}
 
 pub fn Tournament.awarded_to(self, player: PlayerId) -> Money { @award?.given_to(player) else 0 }
 
@@ -205,7 +212,7 @@ fn Tournament.apply(edit self, line: Int, event: Event) {
 
   claim if event is :draw(_, _) | :seat(_, _) | :score(_) { @players == old @players }
   claim if event is not :draw(_, _) { @draws == old @draws }
-  claim if event is not :prizes(_) { @prizes == old @prizes }
+  claim if event is not :prizes(_) { @prize_lists == old @prize_lists }
   claim if event is not :pay(_, _) | :reclaim(_, _) { @net_paid == old @net_paid }
 
   if event is not :seat(_, _) { @open_draw = none }
@@ -217,7 +224,7 @@ fn Tournament.apply(edit self, line: Int, event: Event) {
     :draw(kind, round) => @start_draw(line, kind, round)
     :seat(player, opponent) => @seat(player, opponent)
     :score(score_line) => @change_score(line, score_line)
-    :prizes(amounts) => @prizes = amounts
+    :prizes(amounts) => @prize_lists.push(PrizeList { line, amounts })
     :award => @hand_out_prizes(line)
     :pay(amount, name) => @pay(amount, name)
     :reclaim(amount, name) => @reclaim(amount, name)
