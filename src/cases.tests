@@ -1643,3 +1643,90 @@ test "each prize list is shown as it was read, with the line that replaced it" {
 
     """
 }
+
+test "players who were left out are listed under the final places" {
+  log = """
+    enter Ann
+    enter Bo
+    enter Cy
+    pair 1
+    match Ann vs Bo
+    bye Cy
+    result 1 Ann 2-0 Bo
+    pair 1
+    match Ann vs Bo
+    pair 2
+    match Ann vs Cy
+    result 2 Ann 2-1 Cy
+    pair 2
+    match Cy vs Bo
+    """
+  expect report_on(log) == """
+    Round 1
+    =======
+    Paired at line 4, with everyone on 0 points.
+
+    Paired again at line 8, with everyone on 0 points.
+
+    Played:
+      Ann 2-0 Bo  paired at line 4
+
+    Scrapped:
+      Cy (bye)  at line 8
+
+    Left without a match or a bye:
+      Cy
+
+    Round 2
+    =======
+    Paired at line 10, on these standings:
+      Place  Player  Points    OMW%     GW%    OGW%
+          1  Ann          3   33.33  100.00   33.33
+          2  Bo           0  100.00   33.33  100.00
+          3  Cy           0       -       -       -
+
+    Paired again at line 13, on these standings:
+      Place  Player  Points    OMW%     GW%    OGW%
+          1  Ann          3   33.33  100.00   33.33
+          2  Bo           0  100.00   33.33  100.00
+          3  Cy           0       -       -       -
+
+    Played:
+      Cy vs Bo  no result
+
+    Scrapped:
+      Ann 2-1 Cy  at line 13
+
+    Left without a match or a bye:
+      Ann
+
+    Corrected scores
+    ================
+    None.
+
+    Wrong points groups
+    ===================
+    None.
+
+    Changed places and tiebreaks
+    ============================
+    None.
+
+    Final places
+    ============
+      Place  Player  Points    OMW%     GW%    OGW%
+          1  Ann          3   33.33  100.00   33.33
+          2  Bo           0  100.00   33.33  100.00
+          3  Cy           0       -       -       -
+
+    These are provisional: there's no result for 1 match.
+
+    These scores don't count, because their matches were scrapped:
+      Round 2  Ann 2-1 Cy  at line 13
+
+    These players were left without a match or a bye:
+      Round 1  Cy
+      Round 2  Ann
+
+    """
+}
