@@ -615,6 +615,15 @@ test "the report agrees with a plain model" (seed: u64) {
   expect rows_under(beneath, "These scores don't count")
     == lost.map(((gone, line)) => "Round {gone.round} {title_with_score(gone)} at line {line}")
 
+  // So is everyone whom a round left out, and that ends the section.
+  left_out = model.left_out.entry_list().flat_map(entry => {
+    entry.value.sorted().map(player => "  Round {entry.key}  P{player}\n")
+  })
+
+  expect beneath.cut_text("\n\nThese players were left without a match or a bye:\n").1
+      .map(rows => "{rows}")
+    == if left_out.is_empty() { none } else { left_out.join("") }
+
   corrected = model.matches.filter(each => each.slips.size > 1)
   expect printed.lines().count(line => line.starts_with("It affected")) == corrected.size
   changed = model.surviving_or_played().filter(each => each.slips.size > 1)
