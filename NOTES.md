@@ -48,8 +48,9 @@ None.
 - Under `It affected:`, rows go by round, then by player as the heading names them, and then in the
   order that they were first paired.
 - A draw with no tables is accepted, since a round can be called off.
-- The scrapped scores end the Final places section, after any provisional line. They go by round,
-  and then in the order of that round's Scrapped list. With none, there's no block.
+- Beneath the final places come any provisional line, the scrapped scores, and then the players who
+  were left out. Both lists go by round, and then in the order of that round's own list. Being left
+  out doesn't make the places provisional.
 - The standings at a draw count only earlier rounds, even if its own round has some results.
 - Being paired up or down on the right points isn't a wrong points group.
 - A result is called late if a later round was paired before it was first entered. At a draw

@@ -80,8 +80,9 @@ with `scrapped at line N`. Only surviving tables are marked AFFECTED or listed u
 groups. A scrapped match whose own score was changed or retracted has its history under Corrected
 scores too, with nothing on what it affected, since no later round was drawn on it.
 
-Final places ends with a list of the scores that don't count because their matches were scrapped, if
-there are any, each with the line of the draw that scrapped it.
+Final places ends with two lists, each only if it has rows. One has the scores that don't count
+because their matches were scrapped, each with the line of the draw that scrapped it. The other has
+the players whom each round left without a match or a bye.
 
 If the log has `prizes` or `award`, the report ends with **Prizes**. That begins with each prize list
 as it was read, and says if the award came before any. After an award, it compares the standings

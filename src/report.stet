@@ -11,20 +11,26 @@ import ./tournament { Tournament }
 
 pub fn write(tournament: Tournament) -> Text {
   cards = scorecards(tournament)
+  unseated = List.filled_by(tournament.rounds.size, at => unseated_names(tournament, at + 1))
   var sections = List<Text>()
   for number in 1..=tournament.rounds.size {
-    sections.push(round_section(tournament, cards, number))
+    sections.push(round_section(tournament, cards, number, unseated[number - 1]))
   }
 
   sections.push(findings.corrected_scores(tournament, cards))
   sections.push(findings.wrong_groups(tournament, cards))
   sections.push(findings.changed_standings(tournament, cards))
-  sections.push(final_places(tournament, cards))
+  sections.push(final_places(tournament, cards, unseated))
   if prizes_section(tournament, cards) is some(prizes) { sections.push(prizes) }
   sections.join("\n")
 }
 
-fn round_section(tournament: Tournament, cards: [Scorecard], number: Int) -> Text {
+fn round_section(
+  tournament: Tournament,
+  cards: [Scorecard],
+  number: Int,
+  unseated: [Text],
+) -> Text {
   proved require are_cards_of(cards, tournament)
 
   round = tournament.rounds[number - 1]
@@ -36,7 +42,7 @@ fn round_section(tournament: Tournament, cards: [Scorecard], number: Int) -> Tex
   for (heading, rows) in [
     ("Played", played_rows(tournament, cards, number)),
     ("Scrapped", scrapped_rows(tournament, round)),
-    ("Left without a match or a bye", unseated_rows(tournament, number)),
+    ("Left without a match or a bye", unseated.map(name => List.filled(1, name))),
   ] {
     if not rows.is_empty() { blocks.push("{heading}:\n{columns(rows)}") }
   }
@@ -113,18 +119,19 @@ fn scrapped_row(tournament: Tournament, pairing: Pairing, scrapped_by: DrawId) -
 }
 
 // Lists the players who were active at any of the round's draws, and have had no seat since.
-fn unseated_rows(tournament: Tournament, number: Int) -> List<List<Text>> {
-  var rows = List<List<Text>>()
+fn unseated_names(tournament: Tournament, number: Int) -> List<Text> {
+  var names = List<Text>()
   for id, player in tournament.players {
     draw = tournament.draws.find_last_where(each => each.round == number and each.has_active(id))
       else continue
-    if not tournament.rounds[number - 1].had_seat_after(draw, id) { rows.push([player.name]) }
+    if not tournament.rounds[number - 1].had_seat_after(draw, id) { names.push(player.name) }
   }
 
-  rows
+  names
 }
 
-fn final_places(tournament: Tournament, cards: [Scorecard]) -> Text {
+// `unseated` has the names that each round left out.
+fn final_places(tournament: Tournament, cards: [Scorecard], unseated: [List<Text>]) -> Text {
   proved require are_cards_of(cards, tournament)
 
   if cards.is_empty() { return section("Final places", ["Nobody entered.\n"]) }
@@ -145,6 +152,15 @@ fn final_places(tournament: Tournament, cards: [Scorecard]) -> Text {
     blocks.push(
       "These scores don't count, because their matches were scrapped:\n{columns(uncounted)}"
     )
+  }
+
+  var left_out = List<List<Text>>()
+  for at, names in unseated {
+    for name in names { left_out.push(["Round {at + 1}", name]) }
+  }
+
+  if not left_out.is_empty() {
+    blocks.push("These players were left without a match or a bye:\n{columns(left_out)}")
   }
 
   section("Final places", blocks)

@@ -19,7 +19,7 @@ test "a missing result makes the places provisional" {
   expect not report_after(each("result 1 Ann 2-0 Bo", "pair 1")).contains("provisional")
 }
 
-test "scrapped scores end the report, in columns that are lined up on the left" {
+test "scrapped scores and left-out players end the report, in columns lined up on the left" {
   lines = """
     amend 1
     match Cy vs Bo
@@ -31,6 +31,9 @@ test "scrapped scores end the report, in columns that are lined up on the left" 
     result 10 Ann 2-1 Cy
     pair 10
     """
+  left_out = List
+    .filled_by(10, at => "Round {at + 1}".pad_end(8))
+    .flat_map(round => ["Ann", "Bo", "Cy"].map(name => "  {round}  {name}"))
   expect report_after(lines).ends_with("""
           1  Cy           0     -    -     -
 
@@ -38,6 +41,9 @@ test "scrapped scores end the report, in columns that are lined up on the left" 
       Round 1   Ann 0-2 Bo   at line 7
       Round 1   Cy 1-1-1 Bo  at line 10
       Round 10  Ann 2-1 Cy   at line 23
+
+    These players were left without a match or a bye:
+    {left_out.join("\n")}
 
     """)
 }
