@@ -1730,3 +1730,41 @@ test "players who were left out are listed under the final places" {
 
     """
 }
+
+test "names that were pasted with direction marks are read without them" {
+  log = """
+    enter Ann\u{200e}
+    enter \u{202a}Bo Lee\u{202c}
+    pair 1
+    match \u{2068}Ann\u{2069} vs Bo \u{200f} Lee
+    result 1 Ann 2-0 Bo Lee\u{200f}
+    withdraw Bo Lee
+    """
+  expect report_on(log) == """
+    Round 1
+    =======
+    Paired at line 3, with everyone on 0 points.
+
+    Played:
+      Ann 2-0 Bo Lee
+
+    Corrected scores
+    ================
+    None.
+
+    Wrong points groups
+    ===================
+    None.
+
+    Changed places and tiebreaks
+    ============================
+    None.
+
+    Final places
+    ============
+      Place  Player  Points    OMW%     GW%    OGW%
+          1  Ann          3   33.33  100.00   33.33
+          2  Bo Lee       0  100.00   33.33  100.00  withdrawn
+
+    """
+}
