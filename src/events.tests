@@ -98,3 +98,54 @@ test "says what's wrong with a line about prizes" {
   expect parse(each("pay", "pay Ann", "pay Ann 5", "reclaim -5 Ann")) fails :bad_amount
   expect parse(each("pay 5", "reclaim 5 # Ann")) fails :missing_name
 }
+
+const direction_marks =
+  "\u{61c}\u{200e}\u{200f}\u{202a}\u{202b}\u{202c}\u{202d}\u{202e}\u{2066}\u{2067}\u{2068}\u{2069}"
+
+// Returns the event that a line stands for, or why it's refused.
+fn reading(line: Str) -> (Event?, SyntaxError?) {
+  event = parse(line) catch error { return (none, error) }
+  (event, none)
+}
+
+// Each of these is a line's parts. The second, the fourth and so on are names or comments.
+const lines_in_parts: List<Text> = [
+  "enter | Ann Le\u{301}e ",
+  "withdraw |Ann",
+  "disqualify |Ann",
+  "bye |Ann",
+  "match | Ann Lee | vs | Sam #2 | # |table 4",
+  "result 12 | Ann Lee | 2-1 | 7 ",
+  "correct 1 |Ann| 1-1-1 |Bo",
+  "reverse 12 | Ann | VS | Bo Lee ",
+  "RETRACT 1 |Ann| vs |Bo",
+  "pay 2.50 | Ann Lee ",
+  "reclaim 5 |7",
+  " pair 1 ",
+  "amend 1",
+  "prizes 60 30 ",
+  "award ",
+  " ",
+  " # |note",
+  // These are refused for the same reason with a mark in a name.
+  "enter |",
+  "enter |Ann vs Bo",
+  "bye |Ann 2-1",
+  "match |Ann 2-1| vs |Bo vs Cy",
+  "result 0 |Ann| 2-1 |Bo",
+]
+
+test "a direction mark is passed over in a name or a comment, and refused anywhere else" {
+  parts = each(lines_in_parts).split('|').list()
+  for index, part in parts {
+    chars = part.char_list().map(char => "{char}")
+    for at in 0..=chars.size {
+      touches_neighbor = at == 0 and index > 0 or at == chars.size and index < parts.size - 1
+      is_passed_over = index % 2 == 1 or touches_neighbor
+      expected = if is_passed_over { reading(parts.join("")) } else { (none, :control_character) }
+      before = parts[..index].join("") + chars[..at].join("")
+      after = chars[at..].join("") + parts[index + 1..].join("")
+      for mark in direction_marks.chars { expect reading("{before}{mark}{after}") == expected }
+    }
+  }
+}

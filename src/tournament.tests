@@ -99,14 +99,15 @@ test "no invisible character makes a new player, wherever it is in a name" {
   spelling = each("_Ann Lee", "A_nn Lee", "Ann _ Lee", "Ann Lee_", "Ann Lee _", "_ A__nn_ _Lee")
   for code in 0..=0x10ffff {
     char = Char.of(u32(code)) else continue
+    if not unicode.is_default_ignorable(char) { continue }
 
-    // Those that change the direction of text are refused as control characters.
-    if not unicode.is_default_ignorable(char) or char.is_unsafe_to_print() { continue }
-
+    // Those that set the direction of text aren't printed.
     name = spelling.replace("_", "{char}")
+    printed = if char.is_unsafe_to_print() { "Ann Lee" } else { "{name}" }
     expect replay("enter Ann Lee\nwithdraw Ann Lee\nenter {name}").players
       == [Player { name: "Ann Lee" }]
-    expect replay("enter {name}\nwithdraw Ann Lee").players == [Player { name, status: :withdrawn }]
+    expect replay("enter {name}\nwithdraw Ann Lee").players
+      == [Player { name: printed, status: :withdrawn }]
     expect replay("enter {char} {char}") fails BadLine { message: "expected a player's name", .. }
   }
 }
