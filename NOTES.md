@@ -82,8 +82,9 @@ None.
 - Under Counted differently since, a table that's drawn anew is another table, even with the same
   players and score, and a match that stands is the same one. A restored score has no row. Rows go
   by round, and then in the order that they were first paired.
-- Names are the same if they differ only in case, spacing, how an accent was typed, or invisible
-  characters. A name with nothing visible in it is refused. The first spelling is the one printed.
-  Letters that only look alike stay different, and so do the Turkish İ and i.
+- A name with nothing visible in it is refused. The first spelling is the one printed. Letters that
+  only look alike stay different.
+- A direction mark that stands alone beside a name is part of that name. One that touches the `vs`
+  or the score between two names, or the `#` of a comment, isn't, so the line is refused.
 - Lines end with LF or CR LF. Any other line break between two words, such as a lone CR, is refused,
   even in a comment.

@@ -52,6 +52,15 @@ is a comment. Anywhere else, only a `#` that's a word by itself starts one, so `
 are two players. A name can't have the word `vs` or a score in it. An amount is digits,
 optionally with a point and one or two more, from 0 to 1000000.
 
+Two names are the same player's if they differ only in case, in the amount of space between words,
+in how an accent was typed, or in invisible characters. That has limits. A space between words
+counts, so `Mary Ann` isn't `MaryAnn`. A Braille blank (U+2800) isn't invisible. `ı` isn't `I`, and
+`İ` isn't `i`. But `ß` is `ss`, so `Weiß` is `Weiss`.
+
+A pasted name is read and printed without the characters that set the direction of text: U+061C,
+U+200E, U+200F, U+202A to U+202E, and U+2066 to U+2069. Outside a name or a comment, they're refused
+as control characters.
+
 Write the whole prize list on one line, before the `award`, with no space inside an amount. A second
 `prizes` line replaces the first, an award with no list hands out nothing, and `1 000` is two prizes.
 

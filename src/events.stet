@@ -3,7 +3,7 @@ import unicode
 import ./money { Amount, parse_amount }
 import ./score { Score }
 
-// A player's name as it was typed, with one space between its words.
+// A player's name as it was typed, with one space between its words and no direction marks.
 pub type Name = Text
 
 // Two names are the same player's if they have the same key.
@@ -64,7 +64,7 @@ pub fn parse(line: [u8]) -> Event? {
   // Past the first word, only a # by itself starts a comment, since a name such as Sam #2 has one.
   if all_words is [first, ..] and first.starts_with("#") { return none }
   words = all_words[..all_words.find_where(word => word == "#") else all_words.size]
-  if words.any(word => word.chars.any(char => char.is_unsafe_to_print())) {
+  if words.any(has_control) and not are_all_marks_in_names(words) {
     fail SyntaxError.control_character
   }
 
@@ -91,6 +91,37 @@ pub fn parse(line: [u8]) -> Event? {
     "reclaim" => :reclaim(parse_first_amount(rest), parse_name(rest[1..]))
     else => fail SyntaxError.unknown_event
   }
+}
+
+fn has_control(word: Str) -> Bool { word.chars.any(char => char.is_unsafe_to_print()) }
+
+// Returns true if the line's only control characters are direction marks in its names.
+fn are_all_marks_in_names(words: [Str]) -> Bool {
+  unmarked = words.map(without_direction_marks)
+  (first_name, separator): (Int, Int?) = match words[0].lower_ascii() {
+    "enter" | "withdraw" | "disqualify" | "bye" => (1, none)
+    "pay" | "reclaim" => (2, none)
+    "match" => (1, unmarked.find_where(word => is_versus(word)))
+    "reverse" | "retract" => (2, unmarked.find_where(word => is_versus(word)))
+    "result" | "correct" => (2, unmarked.find_where(word => is_score(word)))
+    else => return false
+  }
+
+  for at, word in words {
+    is_in_name = at >= first_name and at != separator and unmarked[at] != "#"
+    if has_control(if is_in_name { unmarked[at] } else { word }) { return false }
+  }
+
+  true
+}
+
+fn without_direction_marks(word: Str) -> Text {
+  unicode.split_where(word, is_direction_mark).join("")
+}
+
+// These set the direction of text, and come along unseen when a name is pasted.
+fn is_direction_mark(char: Char) -> Bool {
+  char is '\u{61c}' | '\u{200e}' | '\u{200f}' | '\u{202a}'..='\u{202e}' | '\u{2066}'..='\u{2069}'
 }
 
 // Reads "1 Ann 2-1 Bo".
@@ -133,11 +164,10 @@ fn names_around(words: [Str], at: Int) -> (Name, Name) {
 }
 
 // A name needs no quotes, because it can't hold either of the words that separate two names.
-fn parse_name(words: [Str]) -> Name {
+fn parse_name(typed: [Str]) -> Name {
+  words = typed.map(without_direction_marks).filter(word => not word.is_empty())
   if words.all(word => visible_part(word).is_empty()) { fail SyntaxError.missing_name }
-  if words.any(word => is_versus(word) or Score.parse(word) is not none) {
-    fail SyntaxError.bad_name
-  }
+  if words.any(word => is_versus(word) or is_score(word)) { fail SyntaxError.bad_name }
 
   words.join(" ")
 }
@@ -145,6 +175,8 @@ fn parse_name(words: [Str]) -> Name {
 fn is_line_break(char: Char) -> Bool { char is '\n'..='\r' | '\u{85}' | '\u{2028}' | '\u{2029}' }
 
 fn is_versus(word: Str) -> Bool { word.equals_no_case_ascii("vs") }
+
+fn is_score(word: Str) -> Bool { Score.parse(word) is not none }
 
 fn parse_round(words: [Str]) -> RoundNumber {
   if words is [word] and word.parse_digits(10) is some(round) and round >= 1 { return round }

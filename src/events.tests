@@ -126,7 +126,7 @@ const lines_in_parts: List<Text> = [
   "prizes 60 30 ",
   "award ",
   " ",
-  " # |note",
+  " #| note",
   // These are refused for the same reason with a mark in a name.
   "enter |",
   "enter |Ann vs Bo",
@@ -148,4 +148,8 @@ test "a direction mark is passed over in a name or a comment, and refused anywhe
       for mark in direction_marks.chars { expect reading("{before}{mark}{after}") == expected }
     }
   }
+}
+
+test "a direction mark doesn't let another control character into a name" {
+  expect parse("enter Ann\u{200e}{each("", " ")}\u{1b}[31m") fails :control_character
 }

@@ -118,6 +118,12 @@ test "names that look different are different players" {
   ).players.size == 2
 }
 
+test "a Braille blank isn't invisible, ı isn't I, and ß is ss" {
+  expect replay("enter Ann\nenter Ann\u{2800}\nenter Işık\nenter IŞIK").players.size == 4
+  expect replay("enter Weiß\nwithdraw Weiss").players
+    == [Player { name: "Weiß", status: :withdrawn }]
+}
+
 test "reads a log that was saved on Windows" {
   expect replay("\u{feff}enter Ann\r\n\r\nenter Bo\r\n").players.map(player => player.name)
     == ["Ann", "Bo"]
