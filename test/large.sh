@@ -60,3 +60,31 @@ test "$(awk '/disqualified$/ { print $1, $2 }' dispute_report)" = \
   "$(awk -v players=$players 'BEGIN { for (p = 1; p < players; p += 2) print "- P" p }')"
 test "$(tail -n 2 dispute_report)" = "Of 2000000000.00 in prizes, 1000000000.00 is left over.
 The shop owes 0.00, and is owed 1000000020.00."
+
+# Now every round is played, thrown away and played again, and each name is pasted with a direction
+# mark. Every scrapped score is retracted, and the second draw leaves out P0 and their opponent.
+awk -v players=$players -v rounds=$rounds 'BEGIN {
+  half = players / 2
+  mark = "\342\200\216"
+  for (p = 0; p < players; p++) print "enter P" p mark
+  for (r = 1; r <= rounds; r++) {
+    for (again = 0; again <= 1; again++) {
+      print "pair " r
+      for (p = again; p < half; p++) print "match P" p mark " vs P" (half + (p + r) % half) mark
+      for (p = again; p < half; p++) {
+        print "result " r " P" p mark " 2-0 P" (half + (p + r) % half) mark
+        if (!again) print "retract " r " P" p mark " vs P" (half + (p + r) % half) mark
+      }
+    }
+    print "prizes " r
+  }
+  for (p = 1; p < half; p++) print "reverse 1 P" p " vs P" (half + (p + 1) % half)
+}' > replay_log
+
+"$PROGRAM" replay_log > replay_report
+
+test "$(grep -c '^Round .*, scrapped at line [0-9]*:$' replay_report)" -eq $((players / 2 * rounds))
+test "$(grep -c 'had 3 points too .* scrapped at line' replay_report)" -eq \
+  $(((players - 2) * (rounds - 1)))
+test "$(grep -cE '^  Round [0-9]+ +P[0-9]+$' replay_report)" -eq $((2 * rounds))
+test "$(grep -c '^Prize list at line' replay_report)" -eq $rounds
