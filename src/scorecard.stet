@@ -72,23 +72,49 @@ pub fn blamable_tables(tournament: Tournament) -> List<List<Played>> {
     }
   }
 
-  claim every player, tables in result {
-    every at, round in tournament.rounds {
-      every pairing in round.pairings {
-        if is_blamable(pairing, player) { tables.has(Played { round: at + 1, pairing }) }
-      }
-    }
-  }
+  claim every at, round in tournament.rounds { has_blamable(result, at + 1, round.pairings) }
 
   var tables = List.filled(tournament.players.size, List<Played>())
   for at, round in tournament.rounds {
-    for pairing in round.pairings {
+    invariant every done in 0..at {
+      has_blamable(tables, done + 1, tournament.rounds[done].pairings)
+    }
+
+    for position, pairing in round.pairings {
+      invariant every done in 0..at {
+        has_blamable(tables, done + 1, tournament.rounds[done].pairings)
+      }
+
+      invariant has_blamable(tables, at + 1, round.pairings[..position])
+
       if not pairing.survives() and pairing.entries.is_empty() { continue }
-      for player in pairing.players() { tables[player].push(Played { round: at + 1, pairing }) }
+      add_table(edit tables, Played { round: at + 1, pairing })
     }
   }
 
   tables
+}
+
+fn add_table(edit tables: List<List<Played>>, played: Played) {
+  claim tables.size == old tables.size
+  claim every player, own in tables {
+    every each: Played {
+      own.has(each)
+        == ((old tables)[player].has(each) or each == played and played.pairing.seats(player))
+    }
+  }
+
+  tables[played.pairing.player].push(played)
+  if played.pairing.opponent is some(opponent) { tables[opponent].push(played) }
+}
+
+// Each player's list has all of their blamable tables from among these.
+spec fn has_blamable(tables: [List<Played>], round: Int, pairings: [Pairing]) -> Bool {
+  every player, own in tables {
+    every pairing in pairings {
+      if is_blamable(pairing, player) { own.has(Played { round, pairing }) }
+    }
+  }
 }
 
 pub spec fn is_blamable(pairing: Pairing, player: PlayerId) -> Bool {
