@@ -115,12 +115,6 @@ pub fn effects_of(cards: [Scorecard], tables: [List<Played>], source: Played) ->
   var effects = List<Effect>()
   players = source.pairing.players()
   for side, player in players {
-    invariant every effect: Effect {
-      if is_effect_of(cards, tables, source, effect) and players[..side].has(effect.player) {
-        effects.has(effect)
-      }
-    }
-
     for at, played in tables[player] {
       invariant every effect: Effect {
         is_done = players[..side].has(effect.player)

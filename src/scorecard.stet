@@ -76,17 +76,7 @@ pub fn blamable_tables(tournament: Tournament) -> List<List<Played>> {
 
   var tables = List.filled(tournament.players.size, List<Played>())
   for at, round in tournament.rounds {
-    invariant every done in 0..at {
-      has_blamable(tables, done + 1, tournament.rounds[done].pairings)
-    }
-
-    for position, pairing in round.pairings {
-      invariant every done in 0..at {
-        has_blamable(tables, done + 1, tournament.rounds[done].pairings)
-      }
-
-      invariant has_blamable(tables, at + 1, round.pairings[..position])
-
+    for pairing in round.pairings {
       if not pairing.survives() and pairing.entries.is_empty() { continue }
       add_table(edit tables, Played { round: at + 1, pairing })
     }
