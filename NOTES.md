@@ -72,7 +72,7 @@ None.
 - A prize list that comes after the award changes what's due, and not what was awarded. With no
   award, nobody holds anything, so all that's due is owed.
 - Every `prizes` event has its line under Prizes, even if it repeats the list in force. A list is
-  called replaced by the next one, even if the award had gone by it. A list of zeros is still a list.
+  called replaced by the next one, even if the award had gone by it. A list of zeros still counts.
 - A withdrawn player wins like anyone else. One who enters after the award was awarded nothing, but
   can be paid, and can be due a share.
 - The limit of 1000000 is on each amount in the log, and not on a total or on what a player holds.

@@ -62,7 +62,8 @@ U+200E, U+200F, U+202A to U+202E, and U+2066 to U+2069. Outside a name or a comm
 as control characters.
 
 Write the whole prize list on one line, before the `award`, with no space inside an amount. A second
-`prizes` line replaces the first, an award with no list hands out nothing, and `1 000` is two prizes.
+`prizes` line replaces the first, an award with no list hands out nothing, and `1 000` is two
+prizes.
 
 ## Reading the report
 A win is worth 3 points and a tied match 1. A bye is a 2-0 win with no opponent. Players on the same
@@ -93,12 +94,12 @@ Final places ends with two lists, each only if it has rows. One has the scores t
 because their matches were scrapped, each with the line of the draw that scrapped it. The other has
 the players whom each round left without a match or a bye.
 
-If the log has `prizes` or `award`, the report ends with **Prizes**. That begins with each prize list
-as it was read, and says if the award came before any. After an award, it compares the standings
-then with the final ones, and lists the matches and byes that have counted differently since, with a
-`-` where one didn't count. Its accounts show what each player was **awarded**, what they **hold**
-after payments and reclaims, what they're **due** on the final places and the last prize list, and
-so what they owe or are owed.
+If the log has `prizes` or `award`, the report ends with **Prizes**. That begins with each prize
+list as it was read, and says if the award came before any. After an award, it compares the
+standings then with the final ones, and lists the matches and byes that have counted differently
+since, with a `-` where one didn't count. Its accounts show what each player was **awarded**, what
+they **hold** after payments and reclaims, what they're **due** on the final places and the last
+prize list, and so what they owe or are owed.
 
 Players who share a place pool the prizes of the places that they cover, so three in 2nd pool the
 2nd, 3rd and 4th. Each gets the same, rounded down to 0.01. The odd cents, and the prizes for places
@@ -121,7 +122,9 @@ survives unless a later draw scraps it.
 3. A table is marked as affected exactly when wrong scores from earlier rounds changed the points
    that one of its players was paired on. A wrong score is one that was in force at that draw, and
    was corrected later. Each is blamed for just the tables where it changed one of its own players'
-   points. Wrong scores that cancel out for a player don't count.
+   points, from among those that survive and the scrapped matches that ever had a result. So it's
+   only blamed for what was paired while it was in force. Wrong scores that cancel out for a player
+   don't count.
 4. The standings at a draw go by the players and scores as they stood at its line, and count only
    earlier rounds. No later line changes them.
 5. Final places list each player once, with the points from their surviving tables at the last
@@ -148,20 +151,24 @@ survives unless a later draw scraps it.
     They're due nothing, share in no prize, and get nothing from a later award. No line undoes a
     disqualification.
 13. `disqualify` changes no match or score, and so nobody's final points or tiebreaks.
+14. Every score that was ever entered is either its match's last, which 8 covers, or on a match in
+    the list of corrected ones. That list has just the matches whose score was changed or retracted,
+    even if they were scrapped. That each score is then printed is only tested.
 
-Two more are proved:
+Three more are proved:
 
 - A player at a table was in the wrong points group exactly when their points from earlier rounds
   were different at its draw than at the end. The reasons given are just their miscounted matches,
   each rightly called a wrong score, a late result or a retracted score.
 - A table is listed as counted differently exactly when it counted for one thing at the award and
   for another at the end.
+- Every prize list is kept, in order and with its line, and the last is the one in force.
 
 These are only tested:
 
 - That the program finishes without a crash.
-- Reading a line: which event, score or amount it stands for, whether it's blank or a comment, and
-  which spellings are the same name.
+- Reading a line: which event, score or amount it stands for, whether it's blank or a comment, which
+  spellings are the same name, and where a direction mark is passed over.
 - The values of OMW%, GW% and OGW%. The proofs rank by them, whatever they are, so any place or
   prize that a tiebreak decides rests on these tests.
 - For 7, 11 and 13, that whole reports agree with and without the lines in question.
@@ -170,6 +177,7 @@ These are only tested:
   groups, and who has a row under Accounts.
 - The remarks, a score's history, who was left out, whether the places are provisional, and the
   "was -> now" comparisons of places and tiebreaks.
+- Whether the award is said to have come before any prize list.
 - What each player owes or is owed, and the shop's totals.
 
 The tests compare the report with a separate plain model on generated tournaments, and run the built

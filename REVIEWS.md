@@ -1,4 +1,7 @@
 # Reviews
+Each review describes the program as it was then. Since these two, the report has begun to show
+cases 1, 2, 10, 11 and 15, and the scrapped match in 14. The names in 9 are accepted, and README.md
+gives the limits in 16.
 
 ## 2027-01-08, after `disqualify` was added (21154db)
 **No bug found.**
