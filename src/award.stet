@@ -35,6 +35,14 @@ pub fn Award.new(tournament: Tournament, line: Int) -> Award {
   shares = share_out(tournament.prizes(), standings.map(standing => standing.place))
   var amounts = Map<PlayerId, Money>()
   for at, standing in standings { amounts[standing.player] = shares.amounts[at] }
+
+  // This is the hard part of `goes_by`, and is much quicker to prove by itself.
+  spec places = standings.map(standing => standing.place)
+  prove every standing in standings {
+    amounts.get(standing.player) is some(amount)
+      and amount.units == share_for(tournament.prizes(), places, standing.place)
+  }
+
   Award { line, standings, rounds: tournament.rounds, amounts }
 }
 
