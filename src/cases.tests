@@ -1768,3 +1768,356 @@ test "names that were pasted with direction marks are read without them" {
 
     """
 }
+
+test "a log from Windows, with a late slip and a withdrawn player who is paired" {
+  log = """
+    \u{feff}# Saved on Windows\r
+    ENTER Ann\r
+    enter Bo\r
+    enter Cy\r
+    enter Di\r
+    Pair 1\r
+    match Ann VS Bo\r
+    match Cy vs Di\r
+    result 1 Cy 2-0 Di\r
+    withdraw Di\r
+    pair 2  # one slip is missing\r
+    match Ann vs Di\r
+    match Bo vs Cy\r
+    result 1 bo 1-2 ann\r
+    result 2 Ann 2-0 Di\r
+    result 2 Cy 2-1 Bo\r
+
+    """
+  expect report_on(log) == """
+    Round 1
+    =======
+    Paired at line 6, with everyone on 0 points.
+
+    Played:
+      Ann 2-1 Bo  entered late at line 14
+      Cy 2-0 Di
+
+    Round 2
+    =======
+    Paired at line 11, on these standings:
+      Place  Player  Points    OMW%     GW%    OGW%
+          1  Cy           3   33.33  100.00   33.33
+          2  Di           0  100.00   33.33  100.00  withdrawn
+          3  Ann          0       -       -       -
+          3  Bo           0       -       -       -
+
+    Played:
+      Ann 2-0 Di  Di had withdrawn
+      Bo 1-2 Cy
+
+    Corrected scores
+    ================
+    None.
+
+    Wrong points groups
+    ===================
+      Round  Match      Paired on  Really on  Why
+          2  Ann vs Di  0 vs 0     3 vs 0     Ann's round 1 result was late
+
+    Changed places and tiebreaks
+    ============================
+    None.
+
+    Final places
+    ============
+      Place  Player  Points    OMW%    GW%   OGW%
+          1  Ann          6   33.33  80.00  33.33
+          1  Cy           6   33.33  80.00  33.33
+          3  Bo           0  100.00  33.33  80.00
+          3  Di           0  100.00  33.33  80.00  withdrawn
+
+    """
+}
+
+test "a score that was retracted at the draw puts players in the wrong group, but affects nothing" {
+  log = """
+    enter Ann
+    enter Bo
+    enter Cy
+    pair 1
+    match Ann vs Bo
+    bye Cy
+    result 1 Ann 2-0 Bo
+    retract 1 Ann vs Bo
+    pair 2
+    match Ann vs Cy
+    bye Bo
+    result 1 Ann 1-1-1 Bo
+    result 2 Cy 2-0 Ann
+    """
+  expect report_on(log) == """
+    Round 1
+    =======
+    Paired at line 4, with everyone on 0 points.
+
+    Played:
+      Ann 1-1-1 Bo  corrected at line 12
+      Cy (bye)
+
+    Round 2
+    =======
+    Paired at line 9, on these standings:
+      Place  Player  Points  OMW%     GW%  OGW%
+          1  Cy           3     -  100.00     -
+          2  Ann          0     -       -     -
+          2  Bo           0     -       -     -
+
+    Played:
+      Ann 0-2 Cy
+      Bo (bye)
+
+    Corrected scores
+    ================
+    Round 1, Ann vs Bo:
+      line 7   Ann 2-0 Bo
+      line 8   retracted
+      line 12  Ann 1-1-1 Bo
+    It affected no match.
+
+    Wrong points groups
+    ===================
+      Round  Match      Paired on  Really on  Why
+          2  Ann vs Cy  0 vs 3     1 vs 3     Ann's round 1 score was retracted
+          2  Bo (bye)   0          1          Bo's round 1 score was retracted
+
+    Changed places and tiebreaks
+    ============================
+    With each score as it was first entered -> as it was corrected:
+       Place  Player  Points            OMW%             GW%            OGW%
+           1  Cy           6  50.00 -> 33.33          100.00  50.00 -> 33.33
+      3 -> 2  Bo      3 -> 4  50.00 -> 33.33  50.00 -> 66.67  50.00 -> 33.33
+      2 -> 3  Ann     3 -> 1  75.00 -> 83.33  50.00 -> 33.33  75.00 -> 83.33
+
+    Final places
+    ============
+      Place  Player  Points   OMW%     GW%   OGW%
+          1  Cy           6  33.33  100.00  33.33
+          2  Bo           4  33.33   66.67  33.33
+          3  Ann          1  83.33   33.33  83.33
+
+    """
+}
+
+test "two reversed scores each list the matches that they affected" {
+  log = """
+    enter Ann
+    enter Bo
+    enter Cy
+    pair 1
+    match Ann vs Bo
+    bye Cy
+    result 1 Ann 2-0 Bo
+    pair 2
+    match Ann vs Cy
+    bye Bo
+    result 2 Cy 2-0 Ann
+    pair 3
+    match Bo vs Cy
+    bye Ann
+    result 3 Bo 2-1 Cy
+    reverse 1 Ann vs Bo
+    reverse 2 Ann vs Cy
+    """
+  expect report_on(log) == """
+    Round 1
+    =======
+    Paired at line 4, with everyone on 0 points.
+
+    Played:
+      Ann 0-2 Bo  corrected at line 16
+      Cy (bye)
+
+    Round 2
+    =======
+    Paired at line 8, on these standings:
+      Place  Player  Points    OMW%     GW%    OGW%
+          1  Ann          3   33.33  100.00   33.33
+          2  Cy           3       -  100.00       -
+          3  Bo           0  100.00   33.33  100.00
+
+    Played:
+      Ann 2-0 Cy  AFFECTED; corrected at line 17
+      Bo (bye)    AFFECTED
+
+    Round 3
+    =======
+    Paired at line 12, on these standings:
+      Place  Player  Points   OMW%     GW%   OGW%
+          1  Cy           6  50.00  100.00  50.00
+          2  Ann          3  75.00   50.00  75.00
+          3  Bo           3  50.00   50.00  50.00
+
+    Played:
+      Bo 2-1 Cy  AFFECTED
+      Ann (bye)
+
+    Corrected scores
+    ================
+    Round 1, Ann vs Bo:
+      line 7   Ann 2-0 Bo  in force at 2 draws: line 8, line 12
+      line 16  Ann 0-2 Bo
+    It affected:
+      Round 2  Ann vs Cy  Ann had 3 points too many
+      Round 2  Bo (bye)   Bo had 3 points too few
+      Round 3  Bo vs Cy   Bo had 3 points too few
+
+    Round 2, Ann vs Cy:
+      line 11  Ann 0-2 Cy  in force at 1 draw: line 12
+      line 17  Ann 2-0 Cy
+    It affected:
+      Round 3  Bo vs Cy  Cy had 3 points too many
+
+    Wrong points groups
+    ===================
+      Round  Match      Paired on  Really on  Why
+          2  Ann vs Cy  3 vs 3     0 vs 3     Ann's round 1 score was wrong
+          2  Bo (bye)   0          3          Bo's round 1 score was wrong
+          3  Bo vs Cy   3 vs 6     6 vs 3     Bo's round 1 score was wrong; Cy's round 2 score was wrong
+
+    Changed places and tiebreaks
+    ============================
+    With each score as it was first entered -> as it was corrected:
+       Place  Player  Points            OMW%             GW%            OGW%
+      3 -> 1  Bo      6 -> 9  66.67 -> 50.00  57.14 -> 85.71  69.05 -> 54.76
+      1 -> 3  Cy      6 -> 3  66.67 -> 83.33  71.43 -> 42.86  61.90 -> 76.19
+
+    Final places
+    ============
+      Place  Player  Points   OMW%    GW%   OGW%
+          1  Bo           9  50.00  85.71  54.76
+          2  Ann          6  66.67  66.67  64.29
+          3  Cy           3  83.33  42.86  76.19
+
+    """
+}
+
+test "pasted names are read in a disqualification, a reclaim and a payment" {
+  log = """
+    enter Ann
+    enter Bo
+    enter Cy
+    prizes 40 10
+    pair 1
+    match Ann vs Bo
+    bye Cy
+    result 1 Ann 2-0 Bo
+    pair 2
+    match Ann vs Cy
+    bye Bo
+    result 2 Ann 2-1 Cy
+    award
+    disqualify \u{200e}Ann\u{200e}
+    reclaim 15 \u{200e} Ann
+    pay 5 Cy \u{200e}
+    """
+  expect report_on(log) == """
+    Round 1
+    =======
+    Paired at line 5, with everyone on 0 points.
+
+    Played:
+      Ann 2-0 Bo
+      Cy (bye)
+
+    Round 2
+    =======
+    Paired at line 9, on these standings:
+      Place  Player  Points    OMW%     GW%    OGW%
+          1  Ann          3   33.33  100.00   33.33
+          2  Cy           3       -  100.00       -
+          3  Bo           0  100.00   33.33  100.00
+
+    Played:
+      Ann 2-1 Cy
+      Bo (bye)
+
+    Corrected scores
+    ================
+    None.
+
+    Wrong points groups
+    ===================
+    None.
+
+    Changed places and tiebreaks
+    ============================
+    None.
+
+    Final places
+    ============
+      Place  Player  Points    OMW%    GW%   OGW%
+          1  Cy           3  100.00  60.00  80.00
+          2  Bo           3  100.00  50.00  80.00
+          -  Ann          6   50.00  80.00  55.00  disqualified
+
+    Prizes
+    ======
+    Prize list at line 4: 40.00, 10.00
+
+    As awarded at line 13 -> now:
+       Place  Player  Points    OMW%    GW%   OGW%
+      2 -> 1  Cy           3  100.00  60.00  80.00
+      3 -> 2  Bo           3  100.00  50.00  80.00
+      1 -> -  Ann          6   50.00  80.00  55.00
+
+    Accounts:
+      Place  Player  Awarded  Holds    Due
+          1  Cy        10.00  15.00  40.00  is owed 25.00
+          2  Bo         0.00   0.00  10.00  is owed 10.00
+          -  Ann       40.00  25.00   0.00  owes 25.00
+
+    Of 50.00 in prizes, 0.00 is left over.
+    The shop owes 35.00, and is owed 25.00.
+
+    """
+}
+
+test "a log with only a comment has no places" {
+  log = """
+    # Nobody came.
+    """
+  expect report_on(log) == """
+    Corrected scores
+    ================
+    None.
+
+    Wrong points groups
+    ===================
+    None.
+
+    Changed places and tiebreaks
+    ============================
+    None.
+
+    Final places
+    ============
+    Nobody entered.
+
+    """
+}
+
+test "a direction mark on the vs is refused" {
+  log = """
+    enter Ann
+    enter Bo
+    pair 1
+    match Ann \u{200e}vs Bo
+    """
+  expect report_on(log) fails BadLine { line: 4, message: "the line has a control character" }
+}
+
+test "a match with no vs is refused for that, and not for the mark in its name" {
+  log = """
+    enter Ann
+    enter Bo
+    pair 1
+    match Ann\u{200e} Bo
+    """
+  expect report_on(log) fails BadLine { line: 4, message: "expected two players, as in: Ann vs Bo" }
+}

@@ -20,8 +20,10 @@ test "a bad or missing log gives a message and no report" with scenarios {
   with_tool(() => {
     expect run_command("", input: "{friday}withdraw Zed")
       == CommandResult { exit_code: 1, stderr: "wrong-score: line 44: Zed hasn't entered\n" }
-    expect run_command("x")
-      == CommandResult { exit_code: 2, stderr: "wrong-score: \"x\": no such file or folder\n" }
+    expect run_command("missing.txt") == CommandResult {
+      exit_code: 2,
+      stderr: "wrong-score: \"missing.txt\": no such file or folder\n",
+    }
   })
 }
 
