@@ -153,3 +153,18 @@ test "a direction mark is passed over in a name or a comment, and refused anywhe
 test "a direction mark doesn't let another control character into a name" {
   expect parse("enter Ann\u{200e}{each("", " ")}\u{1b}[31m") fails :control_character
 }
+
+test "a mark outside a name is reported before the line's other faults" {
+  line = each("entre _Ann", "pair 1 _", "prizes x 5_", "award Ann_", "pay x Ann _#")
+  expect parse(line.replace("_", "\u{200e}")) fails :control_character
+
+  with_two_names = each("match vs_", "result 0 Ann 2-1_ Bo", "retract x Ann _vs Bo")
+  expect parse(with_two_names.replace("_", "\u{200e}")) fails :control_character
+}
+
+test "only a line's first vs or score is outside its names" {
+  expect parse("match Ann vs Bo vs\u{200e} Cy") fails :bad_name
+  expect parse(
+    each("result 2-1 Ann 2-1\u{200e} Bo", "retract vs Ann vs\u{200e} Bo")
+  ) fails :bad_round
+}
