@@ -63,14 +63,13 @@ pub fn parse(line: [u8]) -> Event? {
 
   // Past the first word, only a # by itself starts a comment, since a name such as Sam #2 has one.
   if all_words is [first, ..] and first.starts_with("#") { return none }
-  words = all_words[..all_words.find_where(word => word == "#") else all_words.size]
-  if words.any(has_control) and not are_all_marks_in_names(words) {
-    fail SyntaxError.control_character
-  }
+  typed = all_words[..all_words.find_where(word => word == "#") else all_words.size]
+  words = typed.map(word => parse_word(word))
 
   keyword = try words.first()
   rest = words[1..]
-  match keyword.lower_ascii() {
+  refuse_marks(words[..1])
+  match keyword.text().lower_ascii() {
     "enter" => :enter(parse_name(rest))
     "withdraw" => :withdraw(parse_name(rest))
     "disqualify" => :disqualify(parse_name(rest))
@@ -86,37 +85,47 @@ pub fn parse(line: [u8]) -> Event? {
     "reverse" => :score(parse_without_score(rest, :reverse))
     "retract" => :score(parse_without_score(rest, :retract))
     "prizes" => :prizes(parse_prizes(rest))
-    "award" => if rest.is_empty() { :award } else { fail SyntaxError.bad_award }
+    "award" => {
+      refuse_marks(rest)
+      if rest.is_empty() { :award } else { fail SyntaxError.bad_award }
+    }
     "pay" => :pay(parse_first_amount(rest), parse_name(rest[1..]))
     "reclaim" => :reclaim(parse_first_amount(rest), parse_name(rest[1..]))
-    else => fail SyntaxError.unknown_event
+    else => {
+      refuse_marks(rest)
+      fail SyntaxError.unknown_event
+    }
   }
 }
 
-fn has_control(word: Str) -> Bool { word.chars.any(char => char.is_unsafe_to_print()) }
+// A marked word was typed with direction marks, and holds what's left without them.
+type Word = plain(Str) | marked(Text)
 
-// Returns true if the line's only control characters are direction marks in its names.
-fn are_all_marks_in_names(words: [Str]) -> Bool {
-  unmarked = words.map(without_direction_marks)
-  (first_name, separator): (Int, Int?) = match words[0].lower_ascii() {
-    "enter" | "withdraw" | "disqualify" | "bye" => (1, none)
-    "pay" | "reclaim" => (2, none)
-    "match" => (1, unmarked.find_where(word => is_versus(word)))
-    "reverse" | "retract" => (2, unmarked.find_where(word => is_versus(word)))
-    "result" | "correct" => (2, unmarked.find_where(word => is_score(word)))
-    else => return false
+fn Word.text(self) -> Str {
+  match self {
+    :plain(text) => text
+    :marked(text) => text
   }
-
-  for at, word in words {
-    is_in_name = at >= first_name and at != separator and unmarked[at] != "#"
-    if has_control(if is_in_name { unmarked[at] } else { word }) { return false }
-  }
-
-  true
 }
 
-fn without_direction_marks(word: Str) -> Text {
-  unicode.split_where(word, is_direction_mark).join("")
+fn parse_word(typed: Str) -> Word {
+  if not has_control(typed) { return :plain(typed) }
+  text = unicode.split_where(typed, is_direction_mark).join("")
+
+  // A # with a mark on it looks like the start of a comment, but isn't one.
+  if has_control(text) or text == "#" { fail SyntaxError.control_character }
+  :marked(text)
+}
+
+// Only a name may have direction marks, so whatever reads another part of a line begins with this.
+fn refuse_marks(words: [Word]) {
+  if words.any(word => word is :marked(_)) { fail SyntaxError.control_character }
+}
+
+fn has_control(word: Str) -> Bool {
+  // Most words are printable ASCII, which is quicker to test for.
+  if word.bytes.all(byte => byte is ' '..='~') { return false }
+  word.chars.any(char => char.is_unsafe_to_print())
 }
 
 // These set the direction of text, and come along unseen when a name is pasted.
@@ -125,51 +134,57 @@ fn is_direction_mark(char: Char) -> Bool {
 }
 
 // Reads "1 Ann 2-1 Bo".
-fn parse_with_score(words: [Str], to_change: fn(Score) -> ScoreChange) -> ScoreLine {
+fn parse_with_score(words: [Word], to_change: fn(Score) -> ScoreChange) -> ScoreLine {
+  separator = find_separator(words, is_score)
   round = parse_round(words.first_items(1))
-  rest = words[1..]
-  for at, word in rest {
-    score = Score.parse(word) else continue
-    (player, opponent) = names_around(rest, at)
-    return ScoreLine { round, player, opponent, change: to_change(score) }
-  }
-
-  fail SyntaxError.bad_score
+  at = separator else fail SyntaxError.bad_score
+  score = Score.parse(words[at].text()) else panic("the separator is a score")
+  (player, opponent) = (parse_name(words[1..at]), parse_name(words[at + 1..]))
+  ScoreLine { round, player, opponent, change: to_change(score) }
 }
 
 // Reads "1 Ann vs Bo".
-fn parse_without_score(words: [Str], change: ScoreChange) -> ScoreLine {
+fn parse_without_score(words: [Word], change: ScoreChange) -> ScoreLine {
+  separator = find_separator(words, is_versus)
   round = parse_round(words.first_items(1))
-  (player, opponent) = parse_match(words[1..])
+  at = separator else fail SyntaxError.bad_match
+  (player, opponent) = (parse_name(words[1..at]), parse_name(words[at + 1..]))
   ScoreLine { round, player, opponent, change }
 }
 
-fn parse_prizes(words: [Str]) -> List<Amount> {
-  if words.is_empty() { fail SyntaxError.bad_amount }
-  words.map(word => parse_amount(word) else fail SyntaxError.bad_amount)
-}
-
-fn parse_first_amount(words: [Str]) -> Amount {
-  if words is [word, ..] and parse_amount(word) is some(amount) { return amount }
-  fail SyntaxError.bad_amount
-}
-
-fn parse_match(words: [Str]) -> (Name, Name) {
-  at = words.find_where(is_versus) else fail SyntaxError.bad_match
-  names_around(words, at)
-}
-
-fn names_around(words: [Str], at: Int) -> (Name, Name) {
+// Reads "Ann vs Bo".
+fn parse_match(words: [Word]) -> (Name, Name) {
+  at = find_separator(words, is_versus) else fail SyntaxError.bad_match
   (parse_name(words[..at]), parse_name(words[at + 1..]))
 }
 
-// A name needs no quotes, because it can't hold either of the words that separate two names.
-fn parse_name(typed: [Str]) -> Name {
-  words = typed.map(without_direction_marks).filter(word => not word.is_empty())
-  if words.all(word => visible_part(word).is_empty()) { fail SyntaxError.missing_name }
-  if words.any(word => is_versus(word) or is_score(word)) { fail SyntaxError.bad_name }
+// Returns the position of the word between two names. It's looked for before the rest of the line
+// is read, so that a mark on it is reported ahead of any other fault.
+fn find_separator(words: [Word], is_separator: fn(Str) -> Bool) -> Int? {
+  at = try words.find_where(word => is_separator(word.text()))
+  refuse_marks(words[at..at + 1])
+  at
+}
 
-  words.join(" ")
+fn parse_prizes(words: [Word]) -> List<Amount> {
+  refuse_marks(words)
+  if words.is_empty() { fail SyntaxError.bad_amount }
+  words.map(word => parse_amount(word.text()) else fail SyntaxError.bad_amount)
+}
+
+fn parse_first_amount(words: [Word]) -> Amount {
+  refuse_marks(words.first_items(1))
+  if words is [word, ..] and parse_amount(word.text()) is some(amount) { return amount }
+  fail SyntaxError.bad_amount
+}
+
+// A name needs no quotes, because it can't hold either of the words that separate two names.
+fn parse_name(words: [Word]) -> Name {
+  parts = words.map(word => word.text()).filter(part => not part.is_empty())
+  if parts.all(part => visible_part(part).is_empty()) { fail SyntaxError.missing_name }
+  if parts.any(part => is_versus(part) or is_score(part)) { fail SyntaxError.bad_name }
+
+  parts.join(" ")
 }
 
 fn is_line_break(char: Char) -> Bool { char is '\n'..='\r' | '\u{85}' | '\u{2028}' | '\u{2029}' }
@@ -178,7 +193,8 @@ fn is_versus(word: Str) -> Bool { word.equals_no_case_ascii("vs") }
 
 fn is_score(word: Str) -> Bool { Score.parse(word) is not none }
 
-fn parse_round(words: [Str]) -> RoundNumber {
-  if words is [word] and word.parse_digits(10) is some(round) and round >= 1 { return round }
+fn parse_round(words: [Word]) -> RoundNumber {
+  refuse_marks(words)
+  if words is [word] and word.text().parse_digits(10) is some(round) and round >= 1 { return round }
   fail SyntaxError.bad_round
 }
