@@ -4,8 +4,9 @@ import ./layout {
   columns, comparison_row, describe, section, standings_alignments, standings_headings,
 }
 import ./pairing { DrawId, Pairing }
-import ./scorecard { Scorecard, all_corrected, all_played, blamable_tables }
+import ./scorecard { Scorecard }
 import ./standings { Standing, Tiebreak, rank }
+import ./table_lists { all_corrected, all_surviving, blamable_tables }
 import ./tournament { Player, Tournament }
 
 pub fn corrected_scores(tournament: Tournament, cards: [Scorecard]) -> Text {
@@ -65,11 +66,11 @@ fn effect_row(tournament: Tournament, effect: Effect) -> List<Text> {
   amount = effect.excess.abs().with_noun("point")
   direction = if effect.excess > 0 { "too many" } else { "too few" }
   var row: List<Text> = [
-    "Round {effect.played.round}",
-    describe(tournament.players, effect.played.pairing),
+    "Round {effect.table.round}",
+    describe(tournament.players, effect.table.pairing),
     "{tournament.players[effect.player].name} had {amount} {direction}",
   ]
-  if effect.played.pairing.scrapped_by is some(draw) { row.push(scrapped_at(tournament, draw)) }
+  if effect.table.pairing.scrapped_by is some(draw) { row.push(scrapped_at(tournament, draw)) }
   row
 }
 
@@ -79,14 +80,14 @@ fn scrapped_at(tournament: Tournament, draw: DrawId) -> Text {
 
 pub fn wrong_groups(tournament: Tournament, cards: [Scorecard]) -> Text {
   var rows: List<List<Text>> = [["Round", "Match", "Paired on", "Really on", "Why"]]
-  for played in all_played(tournament) {
-    groups = played.pairing.players().map(player => points_group(cards[player], played))
+  for table in all_surviving(tournament) {
+    groups = table.pairing.players().map(player => points_group(cards[player], table))
     wrong = groups.filter(group => group.is_wrong())
     if wrong.is_empty() { continue }
 
     rows.push([
-      "{played.round}",
-      describe(tournament.players, played.pairing),
+      "{table.round}",
+      describe(tournament.players, table.pairing),
       groups.map(group => "{group.paired_on}").join(" vs "),
       groups.map(group => "{group.earned}").join(" vs "),
       wrong.flat_map(group => reasons(tournament.players, group)).join("; "),

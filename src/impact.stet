@@ -1,6 +1,7 @@
 // Works out which matches a wrong score affected, and who was drawn from the wrong points group.
 import ./pairing { DrawId, Pairing, PlayerId, View }
-import ./scorecard { Played, Scorecard, is_blamable }
+import ./scorecard { Scorecard }
+import ./table_lists { Table, is_blamable }
 
 // The spec's condition, in terms of the log's entries: one gave a score, it was the last one before
 // the draw, and a later one changed it.
@@ -21,14 +22,13 @@ spec fn wrong_points(pairing: Pairing, player: PlayerId, draw: DrawId) -> Int {
 }
 
 // The wrong scores of earlier rounds didn't cancel out when this match was paired.
-spec fn had_wrong_total(card: Scorecard, played: Played) -> Bool {
-  earlier_than(card, played)
-      .sum(each => wrong_points(each.pairing, card.player, played.pairing.draw))
+spec fn had_wrong_total(card: Scorecard, table: Table) -> Bool {
+  earlier_than(card, table).sum(each => wrong_points(each.pairing, card.player, table.pairing.draw))
     != 0
 }
 
-spec fn earlier_than(card: Scorecard, played: Played) -> [Played] {
-  card.played.filter(each => each.round < played.round)
+spec fn earlier_than(card: Scorecard, table: Table) -> [Table] {
+  card.played.filter(each => each.round < table.round)
 }
 
 // Returns how many points too many a wrong score was giving the player at a draw. That's negative
@@ -42,21 +42,21 @@ fn excess_points(pairing: Pairing, player: PlayerId, draw: DrawId) -> Int {
 }
 
 // Returns true if wrong scores, taken together, changed the points that this player was paired on.
-fn was_misplaced(card: Scorecard, played: Played) -> Bool {
-  claim result == had_wrong_total(card, played)
+fn was_misplaced(card: Scorecard, table: Table) -> Bool {
+  claim result == had_wrong_total(card, table)
 
-  earlier = card.before_round(played.round).played
-  earlier.sum(each => excess_points(each.pairing, card.player, played.pairing.draw)) != 0
+  earlier = card.before_round(table.round).played
+  earlier.sum(each => excess_points(each.pairing, card.player, table.pairing.draw)) != 0
 }
 
-pub fn is_affected(cards: [Scorecard], played: Played) -> Bool {
+pub fn is_affected(cards: [Scorecard], table: Table) -> Bool {
   // A match is marked only if a score that was later corrected was in force when it was paired, and
   // that score was from an earlier match of one of its own players.
   claim if result {
-    any player in played.pairing.players() {
+    any player in table.pairing.players() {
       player < cards.size and any earlier in cards[player].played {
-        earlier.round < played.round
-          and had_score_later_corrected(earlier.pairing, played.pairing.draw)
+        earlier.round < table.round
+          and had_score_later_corrected(earlier.pairing, table.pairing.draw)
       }
     }
   }
@@ -65,39 +65,38 @@ pub fn is_affected(cards: [Scorecard], played: Played) -> Bool {
   claim if cards.all(card => card.played.all(each => each.pairing.entries.size <= 1)) { not result }
 
   // No match is missed, and none is marked for wrong scores that cancel out.
-  claim result == any player, card in cards {
-    played.pairing.seats(player) and had_wrong_total(card, played)
-  }
+  claim result
+    == any player, card in cards { table.pairing.seats(player) and had_wrong_total(card, table) }
 
-  played.pairing.players().any(player => was_misplaced(cards[player], played))
+  table.pairing.players().any(player => was_misplaced(cards[player], table))
 }
 
-// A wrong score gave `player` this many points too many when `played` was paired.
-pub data Effect { played: Played, player: PlayerId, excess: Int }
+// A wrong score gave `player` this many points too many when `table` was paired.
+pub data Effect { table: Table, player: PlayerId, excess: Int }
 
 // One of the source's own players took wrong points from it into a match of a later round.
 spec fn is_effect_of(
   cards: [Scorecard],
-  tables: [List<Played>],
-  source: Played,
+  tables: [List<Table>],
+  source: Table,
   effect: Effect,
 ) -> Bool {
   source.pairing.seats(effect.player)
     and cards.get(effect.player) is some(card)
     and tables.get(effect.player) is some(own)
-    and own.has(effect.played)
-    and effect.played.round > source.round
-    and effect.excess == wrong_points(source.pairing, effect.player, effect.played.pairing.draw)
+    and own.has(effect.table)
+    and effect.table.round > source.round
+    and effect.excess == wrong_points(source.pairing, effect.player, effect.table.pairing.draw)
     and effect.excess != 0
-    and had_wrong_total(card, effect.played)
+    and had_wrong_total(card, effect.table)
 }
 
 // Returns what the wrong scores of one match did to later ones, in the order of the rounds.
 // `tables` has each player's blamable tables.
-pub fn effects_of(cards: [Scorecard], tables: [List<Played>], source: Played) -> List<Effect> {
+pub fn effects_of(cards: [Scorecard], tables: [List<Table>], source: Table) -> List<Effect> {
   // A score is only blamed for matches that were paired while it was in force.
   claim every effect in result {
-    had_score_later_corrected(source.pairing, effect.played.pairing.draw)
+    had_score_later_corrected(source.pairing, effect.table.pairing.draw)
   }
 
   claim every effect in result { is_effect_of(cards, tables, source, effect) }
@@ -109,27 +108,27 @@ pub fn effects_of(cards: [Scorecard], tables: [List<Played>], source: Played) ->
   claim if every player, own in tables {
     every each in own { is_blamable(each.pairing, player) }
   } {
-    every effect in result { is_blamable(effect.played.pairing, effect.player) }
+    every effect in result { is_blamable(effect.table.pairing, effect.player) }
   }
 
   var effects = List<Effect>()
   players = source.pairing.players()
   for side, player in players {
-    for at, played in tables[player] {
+    for at, table in tables[player] {
       invariant every effect: Effect {
         is_done = players[..side].has(effect.player)
-          or effect.player == player and tables[player][..at].has(effect.played)
+          or effect.player == player and tables[player][..at].has(effect.table)
         if is_effect_of(cards, tables, source, effect) and is_done { effects.has(effect) }
       }
 
-      excess = excess_points(source.pairing, player, played.pairing.draw)
-      if played.round > source.round and excess != 0 and was_misplaced(cards[player], played) {
-        effects.push(Effect { played, player, excess })
+      excess = excess_points(source.pairing, player, table.pairing.draw)
+      if table.round > source.round and excess != 0 and was_misplaced(cards[player], table) {
+        effects.push(Effect { table, player, excess })
       }
     }
   }
 
-  effects.sorted_by(effect => effect.played.round)
+  effects.sorted_by(effect => effect.table.round)
 }
 
 pub table Cause   | words: Str {
@@ -144,12 +143,12 @@ pub data PointsGroup { player: PlayerId, paired_on: Int, earned: Int, causes: Li
 
 pub fn PointsGroup.is_wrong(self) -> Bool { @paired_on != @earned }
 
-pub fn points_group(card: Scorecard, played: Played) -> PointsGroup {
+pub fn points_group(card: Scorecard, table: Table) -> PointsGroup {
   // A wrong points group never goes without a reason.
   claim if result.is_wrong() { not result.causes.is_empty() }
 
-  spec past = earlier_than(card, played)
-  spec then = View.at_draw(played.pairing.draw)
+  spec past = earlier_than(card, table)
+  spec then = View.at_draw(table.pairing.draw)
   claim result.player == card.player and result.is_wrong() == (result.paired_on != result.earned)
   claim result.paired_on == past.sum(each => each.pairing.points_for(card.player, then))
   claim result.earned == past.sum(each => each.pairing.points_for(card.player, :final))
@@ -157,19 +156,18 @@ pub fn points_group(card: Scorecard, played: Played) -> PointsGroup {
   // The reasons are just the earlier matches that were miscounted.
   claim every reason in result.causes {
     any each in past {
-      each.round == reason.0
-        and miscount(each.pairing, card.player, played.pairing.draw) == reason.1
+      each.round == reason.0 and miscount(each.pairing, card.player, table.pairing.draw) == reason.1
     }
   }
 
   claim every each in past {
-    if miscount(each.pairing, card.player, played.pairing.draw) is some(cause) {
+    if miscount(each.pairing, card.player, table.pairing.draw) is some(cause) {
       result.causes.has((each.round, cause))
     }
   }
 
-  draw = played.pairing.draw
-  earlier = card.before_round(played.round)
+  draw = table.pairing.draw
+  earlier = card.before_round(table.round)
   PointsGroup {
     player: card.player,
     paired_on: earlier.points(:at_draw(draw)),
@@ -181,17 +179,17 @@ pub fn points_group(card: Scorecard, played: Played) -> PointsGroup {
 }
 
 // Unless a result was late, a player is in the wrong group just when they make the match affected.
-pub proof fn wrong_group_agrees_with_mark(card: Scorecard, played: Played) {
-  require every each in earlier_than(card, played) {
-    each.pairing.score_at(played.pairing.draw) is not none
+pub proof fn wrong_group_agrees_with_mark(card: Scorecard, table: Table) {
+  require every each in earlier_than(card, table) {
+    each.pairing.score_at(table.pairing.draw) is not none
   }
 
-  claim points_group(card, played).is_wrong() == was_misplaced(card, played)
+  claim points_group(card, table).is_wrong() == was_misplaced(card, table)
 
-  draw = played.pairing.draw
+  draw = table.pairing.draw
 
   sum_same(
-    earlier_than(card, played),
+    earlier_than(card, table),
     each => wrong_points(each.pairing, card.player, draw),
     each => each.pairing.points_for(card.player, :at_draw(draw))
       - each.pairing.points_for(card.player, :final),

@@ -1,5 +1,6 @@
 import ./layout { describe }
-import ./scorecard { all_played, blamable_tables, scorecards }
+import ./scorecard { scorecards }
+import ./table_lists { all_surviving, blamable_tables }
 import ./tournament { Tournament, replay }
 
 const second_draw = "pair 2\nmatch A vs C\nbye B\nmatch D vs E"
@@ -16,11 +17,11 @@ fn after_first_draw(lines: [Str]) -> Tournament {
 fn affected(lines: [Str]) -> List<Text> {
   tournament = after_first_draw(lines)
   cards = scorecards(tournament)
-  matches = all_played(tournament)
-  marked = matches.filter(played => is_affected(cards, played))
+  matches = all_surviving(tournament)
+  marked = matches.filter(table => is_affected(cards, table))
   effects = matches.flat_map(source => effects_of(cards, blamable_tables(tournament), source))
-  expect marked == matches.filter(played => effects.any(effect => effect.played == played))
-  marked.map(played => "{played.round}: {describe(tournament.players, played.pairing)}")
+  expect marked == matches.filter(table => effects.any(effect => effect.table == table))
+  marked.map(table => "{table.round}: {describe(tournament.players, table.pairing)}")
 }
 
 test "a wrong score affects its own players' next match or bye" {
@@ -77,10 +78,10 @@ test "two wrong scores can cancel out" {
 // Returns the scrapped matches that A's first score is blamed for.
 fn blamed_though_scrapped(lines: [Str]) -> List<Text> {
   tournament = after_first_draw(lines)
-  source = all_played(tournament)[0]
+  source = all_surviving(tournament)[0]
   effects = effects_of(scorecards(tournament), blamable_tables(tournament), source)
-  scrapped = effects.map(effect => effect.played).filter(played => not played.pairing.survives())
-  scrapped.map(played => "{played.round}: {describe(tournament.players, played.pairing)}")
+  scrapped = effects.map(effect => effect.table).filter(table => not table.pairing.survives())
+  scrapped.map(table => "{table.round}: {describe(tournament.players, table.pairing)}")
 }
 
 test "a scrapped table is blamed on a score only if it ever had a result" {

@@ -5,8 +5,9 @@ import ./layout { columns, describe, section, standings_table }
 import ./pairing { DrawId, Pairing }
 import ./prize_report { prizes_section }
 import ./round { Round }
-import ./scorecard { Played, Scorecard, all_uncounted, are_cards_of, scorecards }
+import ./scorecard { Scorecard, are_cards_of, scorecards }
 import ./standings { final_standings, rank_at_draw }
+import ./table_lists { Table, all_uncounted }
 import ./tournament { Tournament }
 
 pub fn write(tournament: Tournament) -> Text {
@@ -74,7 +75,7 @@ fn played_rows(tournament: Tournament, cards: [Scorecard], round: Int) -> List<L
     if not pairing.survives() { continue }
     description = describe(tournament.players, pairing, pairing.final_score())
     var notes = remarks(tournament, pairing)
-    if is_affected(cards, Played { round, pairing }) { notes.insert(0, "AFFECTED") }
+    if is_affected(cards, Table { round, pairing }) { notes.insert(0, "AFFECTED") }
     rows.push([description, notes.join("; ")])
   }
 

@@ -1,151 +1,13 @@
 // What one player really played, round by round.
 part proofs/scorecard
 
-import ./pairing { DrawId, Outcome, Pairing, PlayerId, View }
+import ./pairing { Outcome, Pairing, PlayerId, View }
 import ./round { Round }
+import ./table_lists { Table }
 import ./tournament { Tournament }
 
-pub data Played { round: Int, pairing: Pairing }
-
-pub type Scorecard { pub readonly player: PlayerId, pub readonly played: List<Played> }
+pub type Scorecard { pub readonly player: PlayerId, pub readonly played: List<Table> }
   claim every each in @played { each.pairing.survives() and each.pairing.seats(@player) }
-
-// Returns every surviving match and bye, in the order that they were drawn.
-pub fn all_played(tournament: Tournament) -> List<Played> {
-  claim every each in result {
-    each.pairing.survives()
-      and tournament.rounds.get(each.round - 1) is some(round)
-      and round.pairings.has(each.pairing)
-  }
-
-  claim every at, round in tournament.rounds {
-    every pairing in round.pairings {
-      if pairing.survives() { result.has(Played { round: at + 1, pairing }) }
-    }
-  }
-
-  var played = List<Played>()
-  for at, round in tournament.rounds {
-    for pairing in round.pairings {
-      if pairing.survives() { played.push(Played { round: at + 1, pairing }) }
-    }
-  }
-
-  played
-}
-
-// Returns every match whose score was ever changed or retracted, even if it was scrapped, in the
-// order that they were drawn.
-pub fn all_corrected(tournament: Tournament) -> List<Played> {
-  // Every score that was ever entered is either its match's last, or on a match in this list.
-  claim every at, round in tournament.rounds {
-    every pairing in round.pairings {
-      if pairing.entries.size > 1 { result.has(Played { round: at + 1, pairing }) }
-    }
-  }
-
-  claim every each in result {
-    each.pairing.entries.size > 1
-      and tournament.rounds.get(each.round - 1) is some(round)
-      and round.pairings.has(each.pairing)
-  }
-
-  var corrected = List<Played>()
-  for at, round in tournament.rounds {
-    for pairing in round.pairings {
-      if pairing.entries.size > 1 { corrected.push(Played { round: at + 1, pairing }) }
-    }
-  }
-
-  corrected
-}
-
-// Returns the tables that a wrong score can be blamed for, player by player. Those are the ones
-// that survive, and the scrapped matches that ever had a result, in the order that they were drawn.
-pub fn blamable_tables(tournament: Tournament) -> List<List<Played>> {
-  claim result.size == tournament.players.size
-  claim every player, tables in result {
-    every each in tables {
-      is_blamable(each.pairing, player)
-        and tournament.rounds.get(each.round - 1) is some(round)
-        and round.pairings.has(each.pairing)
-    }
-  }
-
-  claim every at, round in tournament.rounds { has_blamable(result, at + 1, round.pairings) }
-
-  var tables = List.filled(tournament.players.size, List<Played>())
-  for at, round in tournament.rounds {
-    for pairing in round.pairings {
-      if not pairing.survives() and pairing.entries.is_empty() { continue }
-      add_table(edit tables, Played { round: at + 1, pairing })
-    }
-  }
-
-  tables
-}
-
-fn add_table(edit tables: List<List<Played>>, played: Played) {
-  claim tables.size == old tables.size
-  claim every player, own in tables {
-    every each: Played {
-      own.has(each)
-        == ((old tables)[player].has(each) or each == played and played.pairing.seats(player))
-    }
-  }
-
-  tables[played.pairing.player].push(played)
-  if played.pairing.opponent is some(opponent) { tables[opponent].push(played) }
-}
-
-// Each player's list has all of their blamable tables from among these.
-spec fn has_blamable(tables: [List<Played>], round: Int, pairings: [Pairing]) -> Bool {
-  every player, own in tables {
-    every pairing in pairings {
-      if is_blamable(pairing, player) { own.has(Played { round, pairing }) }
-    }
-  }
-}
-
-pub spec fn is_blamable(pairing: Pairing, player: PlayerId) -> Bool {
-  pairing.seats(player) and (pairing.scrapped_by is none or pairing.entries.size > 0)
-}
-
-// A match whose score doesn't count, and the draw that scrapped it.
-pub data Uncounted { round: Int, pairing: Pairing, scrapped_by: DrawId }
-
-// Returns every scrapped match that has a score, in the order that they were drawn.
-pub fn all_uncounted(tournament: Tournament) -> List<Uncounted> {
-  // Every match's last score is either on a surviving table or in this list.
-  claim every at, round in tournament.rounds {
-    every pairing in round.pairings {
-      if pairing.entries.last()?.score is not none and pairing.opponent is not none {
-        pairing.survives() or result.any(each => each.round == at + 1 and each.pairing == pairing)
-      }
-    }
-  }
-
-  // The list has no score that counts, no bye, and no match without a score.
-  claim every each in result {
-    each.pairing.scrapped_by == each.scrapped_by
-      and each.pairing.opponent is not none
-      and each.pairing.entries.last()?.score is not none
-      and tournament.rounds.get(each.round - 1) is some(round)
-      and round.pairings.has(each.pairing)
-  }
-
-  var uncounted = List<Uncounted>()
-  for at, round in tournament.rounds {
-    for pairing in round.pairings {
-      scrapped_by = pairing.scrapped_by else continue
-      if pairing.opponent is not none and pairing.final_score() is not none {
-        uncounted.push(Uncounted { round: at + 1, pairing, scrapped_by })
-      }
-    }
-  }
-
-  uncounted
-}
 
 // The player's surviving matches and byes in these rounds.
 pub spec fn pairings_of(rounds: [Round], player: PlayerId) -> [Pairing] {
@@ -194,7 +56,7 @@ fn Scorecard.new(tournament: Tournament, player: PlayerId) -> Scorecard {
   // The card has each of the player's surviving matches and byes, once, and nothing else.
   claim every at, round in tournament.rounds {
     if round.pairing_of(player) is some(pairing) {
-      result.played.has(Played { round: at + 1, pairing })
+      result.played.has(Table { round: at + 1, pairing })
     }
   }
 
@@ -206,12 +68,12 @@ fn Scorecard.new(tournament: Tournament, player: PlayerId) -> Scorecard {
   claim every at in 1..result.played.size { result.played[at - 1].round < result.played[at].round }
   claim result.player == player and result.follows(tournament.rounds)
 
-  var played = List<Played>()
+  var played = List<Table>()
   for at, round in tournament.rounds {
     invariant every each in played { each.round <= at }
     invariant Scorecard { player, played }.follows(tournament.rounds[..at])
 
-    if round.pairing_of(player) is some(pairing) { played.push(Played { round: at + 1, pairing }) }
+    if round.pairing_of(player) is some(pairing) { played.push(Table { round: at + 1, pairing }) }
   }
 
   Scorecard { player, played }
