@@ -10,7 +10,7 @@ import ./table_lists { all_corrected, all_surviving, blamable_tables }
 import ./tournament { Player, Tournament }
 
 pub fn corrected_scores(tournament: Tournament, cards: [Scorecard]) -> Text {
-  tables = blamable_tables(tournament)
+  blamable = blamable_tables(tournament)
   var blocks = List<Text>()
   for source in all_corrected(tournament) {
     heading = "Round {source.round}, {describe(tournament.players, source.pairing)}"
@@ -22,7 +22,7 @@ pub fn corrected_scores(tournament: Tournament, cards: [Scorecard]) -> Text {
       continue
     }
 
-    effects = effects_of(cards, tables, source).map(effect => effect_row(tournament, effect))
+    effects = effects_of(cards, blamable, source).map(effect => effect_row(tournament, effect))
     outcome = if effects.is_empty() {
       "It affected no match.\n"
     } else {

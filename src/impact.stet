@@ -77,13 +77,13 @@ pub data Effect { table: Table, player: PlayerId, excess: Int }
 // One of the source's own players took wrong points from it into a match of a later round.
 spec fn is_effect_of(
   cards: [Scorecard],
-  tables: [List<Table>],
+  blamable: [List<Table>],
   source: Table,
   effect: Effect,
 ) -> Bool {
   source.pairing.seats(effect.player)
     and cards.get(effect.player) is some(card)
-    and tables.get(effect.player) is some(own)
+    and blamable.get(effect.player) is some(own)
     and own.has(effect.table)
     and effect.table.round > source.round
     and effect.excess == wrong_points(source.pairing, effect.player, effect.table.pairing.draw)
@@ -92,20 +92,23 @@ spec fn is_effect_of(
 }
 
 // Returns what the wrong scores of one match did to later ones, in the order of the rounds.
-// `tables` has each player's blamable tables.
-pub fn effects_of(cards: [Scorecard], tables: [List<Table>], source: Table) -> List<Effect> {
+//
+// It takes two lists for each player, because a scrapped match gives no points but can still have
+// been paired on the wrong ones. `cards` has the surviving tables, which the points are added up
+// from. `blamable` has the tables that a score can be blamed for, including those scrapped matches.
+pub fn effects_of(cards: [Scorecard], blamable: [List<Table>], source: Table) -> List<Effect> {
   // A score is only blamed for matches that were paired while it was in force.
   claim every effect in result {
     had_score_later_corrected(source.pairing, effect.table.pairing.draw)
   }
 
-  claim every effect in result { is_effect_of(cards, tables, source, effect) }
+  claim every effect in result { is_effect_of(cards, blamable, source, effect) }
   claim every effect: Effect {
-    if is_effect_of(cards, tables, source, effect) { result.has(effect) }
+    if is_effect_of(cards, blamable, source, effect) { result.has(effect) }
   }
 
   // It's never blamed for a match between other players, or for a scrapped one that had no result.
-  claim if every player, own in tables {
+  claim if every player, own in blamable {
     every each in own { is_blamable(each.pairing, player) }
   } {
     every effect in result { is_blamable(effect.table.pairing, effect.player) }
@@ -114,11 +117,11 @@ pub fn effects_of(cards: [Scorecard], tables: [List<Table>], source: Table) -> L
   var effects = List<Effect>()
   players = source.pairing.players()
   for side, player in players {
-    for at, table in tables[player] {
+    for at, table in blamable[player] {
       invariant every effect: Effect {
         is_done = players[..side].has(effect.player)
-          or effect.player == player and tables[player][..at].has(effect.table)
-        if is_effect_of(cards, tables, source, effect) and is_done { effects.has(effect) }
+          or effect.player == player and blamable[player][..at].has(effect.table)
+        if is_effect_of(cards, blamable, source, effect) and is_done { effects.has(effect) }
       }
 
       excess = excess_points(source.pairing, player, table.pairing.draw)

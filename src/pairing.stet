@@ -43,6 +43,12 @@ pub fn Pairing.players(self) -> List<PlayerId> {
   if @opponent is some(opponent) { [@player, opponent] } else { [@player] }
 }
 
+// A result was entered for it at some time, even if that was retracted.
+pub fn Pairing.had_result(self) -> Bool { not @entries.is_empty() }
+
+// Its score was changed or retracted. Repeating a score adds no entry, so that doesn't count.
+pub fn Pairing.was_corrected(self) -> Bool { @entries.size > 1 }
+
 // The entry at this position was the last one before the draw.
 pub spec fn Pairing.is_in_force(self, at: Int, draw: DrawId) -> Bool {
   @entries.get(at) is some(entry)

@@ -18,3 +18,9 @@ test "a bye has a score from the start, and a match doesn't" {
   expect bye.score_at(1) == win and bye.final_score() == win
   expect with_scores([]).final_score() is none
 }
+
+test "a retracted score still counts as a result, and as a correction" {
+  histories = [with_scores([]), with_scores([(1, win)]), with_scores([(1, win), (1, none)])]
+  expect histories.map(pairing => pairing.had_result()) == [false, true, true]
+  expect histories.map(pairing => pairing.was_corrected()) == [false, false, true]
+}

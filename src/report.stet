@@ -103,7 +103,7 @@ fn remarks(tournament: Tournament, pairing: Pairing) -> List<Text> {
     notes.push("entered late at line {first.line}")
   }
 
-  if pairing.entries is [_, .., last] {
+  if pairing.was_corrected() and pairing.entries.last() is some(last) {
     notes.push("{if last.score is none { "retracted" } else { "corrected" }} at line {last.line}")
   }
 
@@ -111,10 +111,12 @@ fn remarks(tournament: Tournament, pairing: Pairing) -> List<Text> {
 }
 
 fn scrapped_rows(tournament: Tournament, round: Round) -> List<List<Text>> {
-  round.pairings.filter_map(pairing => scrapped_row(tournament, pairing, try pairing.scrapped_by))
+  scrapped = round.pairings.filter(pairing => not pairing.survives())
+  scrapped.map(pairing => scrapped_row(tournament, pairing))
 }
 
-fn scrapped_row(tournament: Tournament, pairing: Pairing, scrapped_by: DrawId) -> List<Text> {
+fn scrapped_row(tournament: Tournament, pairing: Pairing) -> List<Text> {
+  scrapped_by = pairing.scrapped_by else panic("only a scrapped table has this row")
   description = describe(tournament.players, pairing, pairing.final_score())
   [description, "at line {tournament.draws[scrapped_by].line}"]
 }
@@ -170,6 +172,6 @@ fn final_places(tournament: Tournament, cards: [Scorecard], unseated: [List<Text
 fn uncounted_rows(tournament: Tournament) -> List<List<Text>> {
   all_uncounted(tournament).map(each => {
     round: List<Text> = ["Round {each.round}"]
-    round + scrapped_row(tournament, each.pairing, each.scrapped_by)
+    round + scrapped_row(tournament, each.pairing)
   })
 }

@@ -1,5 +1,6 @@
-// Lists of tables from across the whole tournament.
-import ./pairing { DrawId, Pairing, PlayerId }
+// Lists of tables from across the whole tournament. Their claims count a match's entries for
+// themselves, so that they also check `had_result` and `was_corrected`.
+import ./pairing { Pairing, PlayerId }
 import ./tournament { Tournament }
 
 // A match or a bye, which may have been scrapped, and its round, counting from 1.
@@ -48,7 +49,7 @@ pub fn all_corrected(tournament: Tournament) -> List<Table> {
   var corrected = List<Table>()
   for at, round in tournament.rounds {
     for pairing in round.pairings {
-      if pairing.entries.size > 1 { corrected.push(Table { round: at + 1, pairing }) }
+      if pairing.was_corrected() { corrected.push(Table { round: at + 1, pairing }) }
     }
   }
 
@@ -72,8 +73,9 @@ pub fn blamable_tables(tournament: Tournament) -> List<List<Table>> {
   var tables = List.filled(tournament.players.size, List<Table>())
   for at, round in tournament.rounds {
     for pairing in round.pairings {
-      if not pairing.survives() and pairing.entries.is_empty() { continue }
-      add_table(edit tables, Table { round: at + 1, pairing })
+      if pairing.survives() or pairing.had_result() {
+        add_table(edit tables, Table { round: at + 1, pairing })
+      }
     }
   }
 
@@ -106,35 +108,33 @@ pub spec fn is_blamable(pairing: Pairing, player: PlayerId) -> Bool {
   pairing.seats(player) and (pairing.scrapped_by is none or pairing.entries.size > 0)
 }
 
-// A match whose score doesn't count, and the draw that scrapped it.
-pub data Uncounted { round: Int, pairing: Pairing, scrapped_by: DrawId }
-
 // Returns every scrapped match that has a score, in the order that they were drawn.
-pub fn all_uncounted(tournament: Tournament) -> List<Uncounted> {
+pub fn all_uncounted(tournament: Tournament) -> List<Table> {
   // Every match's last score is either on a surviving table or in this list.
   claim every at, round in tournament.rounds {
     every pairing in round.pairings {
       if pairing.entries.last()?.score is not none and pairing.opponent is not none {
-        pairing.survives() or result.any(each => each.round == at + 1 and each.pairing == pairing)
+        pairing.survives() or result.has(Table { round: at + 1, pairing })
       }
     }
   }
 
   // The list has no score that counts, no bye, and no match without a score.
   claim every each in result {
-    each.pairing.scrapped_by == each.scrapped_by
+    each.pairing.scrapped_by is not none
       and each.pairing.opponent is not none
       and each.pairing.entries.last()?.score is not none
       and tournament.rounds.get(each.round - 1) is some(round)
       and round.pairings.has(each.pairing)
   }
 
-  var uncounted = List<Uncounted>()
+  var uncounted = List<Table>()
   for at, round in tournament.rounds {
     for pairing in round.pairings {
-      scrapped_by = pairing.scrapped_by else continue
-      if pairing.opponent is not none and pairing.final_score() is not none {
-        uncounted.push(Uncounted { round: at + 1, pairing, scrapped_by })
+      if not pairing.survives()
+          and pairing.opponent is not none
+          and pairing.final_score() is not none {
+        uncounted.push(Table { round: at + 1, pairing })
       }
     }
   }
