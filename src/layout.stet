@@ -4,7 +4,7 @@ import ./fraction { Fraction }
 import ./pairing { Pairing }
 import ./score { Score }
 import ./standings { Standing, Tiebreak }
-import ./tournament { Player }
+import ./tournament { Player, Tournament }
 
 pub fn section(title: Str, blocks: [Text]) -> Text {
   "{title}\n{"=".repeat(title.size)}\n{blocks.join("\n")}"
@@ -15,11 +15,22 @@ pub fn columns(rows: [List<Text>], alignments: [Align] = []) -> Text {
   unicode.format_table(rows, alignments).lines().map(line => "  {line.trim_end()}\n").join("")
 }
 
+// Adds a heading and its rows, unless there are none.
+pub fn add_block(edit blocks: List<Text>, heading: Str, rows: [List<Text>]) {
+  if not rows.is_empty() { blocks.push("{heading}:\n{columns(rows)}") }
+}
+
 // Writes "Ann 2-1 Bo", "Ann vs Bo" if there's no score to show, or "Ann (bye)".
 pub fn describe(players: [Player], pairing: Pairing, score: Score? = none) -> Text {
   name = players[pairing.player].name
   opponent = pairing.opponent else return "{name} (bye)"
   "{name} {score?.text() else "vs"} {players[opponent].name}"
+}
+
+pub fn scrapped_row(tournament: Tournament, pairing: Pairing) -> List<Text> {
+  scrapped_by = pairing.scrapped_by else panic("only a scrapped table has this row")
+  description = describe(tournament.players, pairing, pairing.final_score())
+  [description, "at line {tournament.draws[scrapped_by].line}"]
 }
 
 pub fn place_text(place: Int?) -> Text { place.map(number => "{number}") else "-" }
