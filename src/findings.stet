@@ -6,60 +6,57 @@ import ./layout {
 import ./pairing { DrawId, Pairing }
 import ./scorecard { Scorecard }
 import ./standings { Standing, Tiebreak, rank }
-import ./table_lists { all_corrected, all_surviving, blamable_tables }
+import ./table_lists { Table, all_corrected, all_surviving, blamable_tables }
 import ./tournament { Player, Tournament }
 
 pub fn corrected_scores(tournament: Tournament, cards: [Scorecard]) -> Text {
   blamable = blamable_tables(tournament)
-  var blocks = List<Text>()
-  for source in all_corrected(tournament) {
+  var blocks = all_corrected(tournament).map(source => {
     heading = "Round {source.round}, {describe(tournament.players, source.pairing)}"
-    history = score_history(tournament, source.pairing)
-
-    // No later round was drawn on a scrapped match, so it can't have affected any.
     if source.pairing.scrapped_by is some(draw) {
-      blocks.push("{heading}, {scrapped_at(tournament, draw)}:\n{history}")
-      continue
-    }
-
-    effects = effects_of(cards, blamable, source).map(effect => effect_row(tournament, effect))
-    outcome = if effects.is_empty() {
-      "It affected no match.\n"
+      // No later round was drawn on a scrapped match, so there are only its entries to show.
+      entries = entry_rows(tournament.players, source.pairing)
+      "{heading}, {scrapped_at(tournament, draw)}:\n{columns(entries)}"
     } else {
-      "It affected:\n{columns(effects)}"
+      effects = effects_of(cards, blamable, source)
+      "{heading}:\n{score_history(tournament, source)}{effects_block(tournament, effects)}"
     }
-
-    blocks.push("{heading}:\n{history}{outcome}")
-  }
+  })
 
   if blocks.is_empty() { blocks.push("None.\n") }
   section("Corrected scores", blocks)
 }
 
-// Lists a match's entries, and says which later rounds were drawn on each wrong score.
-fn score_history(tournament: Tournament, pairing: Pairing) -> Text {
-  own_round = tournament.draws[pairing.draw].round
-  var rows = List<List<Text>>()
-  for at, entry in pairing.entries {
-    entered = if entry.score is none {
-      "retracted"
-    } else {
-      describe(tournament.players, pairing, entry.score)
-    }
+fn entry_rows(players: [Player], pairing: Pairing) -> List<List<Text>> {
+  pairing.entries.map(entry => [
+    "line {entry.line}",
+    if entry.score is none { "retracted" } else { describe(players, pairing, entry.score) },
+  ])
+}
 
-    var row: List<Text> = ["line {entry.line}", entered]
-    if pairing.survives() and entry.score is not none and entry.score != pairing.final_score() {
-      draws = tournament.draws[entry.next_draw..pairing.entries[at + 1].next_draw]
-      lines = draws.filter(draw => draw.round > own_round).map(draw => "line {draw.line}")
-      if not lines.is_empty() {
-        row.push("in force at {lines.size.with_noun("draw")}: {lines.join(", ")}")
-      }
-    }
+// Lists a surviving match's entries, and says which later rounds were drawn on each wrong score.
+fn score_history(tournament: Tournament, source: Table) -> Text {
+  entries = source.pairing.entries
+  var rows = entry_rows(tournament.players, source.pairing)
 
-    rows.push(row)
+  // The last entry is taken as true. Each of the others was in force until the next replaced it.
+  for at in 0..entries.size - 1 {
+    (entry, replacement) = (entries[at], entries[at + 1])
+    if entry.score is none or entry.score == source.pairing.final_score() { continue }
+
+    draws = tournament.draws[entry.next_draw..replacement.next_draw]
+    lines = draws.filter(draw => draw.round > source.round).map(draw => "line {draw.line}")
+    if not lines.is_empty() {
+      rows[at].push("in force at {lines.size.with_noun("draw")}: {lines.join(", ")}")
+    }
   }
 
   columns(rows)
+}
+
+fn effects_block(tournament: Tournament, effects: [Effect]) -> Text {
+  if effects.is_empty() { return "It affected no match.\n" }
+  "It affected:\n{columns(effects.map(effect => effect_row(tournament, effect)))}"
 }
 
 fn effect_row(tournament: Tournament, effect: Effect) -> List<Text> {
