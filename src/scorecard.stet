@@ -43,11 +43,10 @@ pub spec fn are_cards_of(cards: [Scorecard], tournament: Tournament) -> Bool {
 
 // Returns every player's scorecard, in the order of their ids.
 pub fn scorecards(tournament: Tournament) -> List<Scorecard> {
-  claim result.size == tournament.players.size
   claim are_cards_of(result, tournament)
-  claim every player, card in result {
-    card.player == player and card == Scorecard(tournament, player)
-  }
+
+  // This passes on all that `Scorecard.new` claims.
+  claim every player, card in result { card == Scorecard(tournament, player) }
 
   List.filled_by(tournament.players.size, player => Scorecard(tournament, player))
 }

@@ -149,29 +149,45 @@ pub fn replay(log: [u8]) -> Tournament {
   tournament
 }
 
+// The claims first say what a line does, and then what it leaves alone. The rest give the rules in
+// NOTES.md, in their order and in a user's terms. Some of those follow from the first two groups,
+// but they stay, since they'd catch a slip that event_rules.stet shared with the code.
 fn Tournament.apply(edit self, line: Int, event: Event) {
-  // Only a draw and its tables decide who played whom. No score, and no change to a player, ever
-  // changes that.
+  // A line is refused only for a reason, and otherwise does what it says.
+  claim succeeds == (old self).allows(event)
+  claim if succeeds { is_applied(old self, self, line, event) }
+
+  // A draw's list of tables stays open until a line of another kind.
+  claim if succeeds {
+    (@open_draw is not none) == (event is :draw(_, _) | :seat(_, _))
+  }
+
+  // Draws, tables and scores change no player.
+  claim if event is :draw(_, _) | :seat(_, _) | :score(_) { @players == old @players }
+
+  // The draws, the prize lists and the payments are each changed only by their own kind of line.
+  claim if event is not :draw(_, _) { @draws == old @draws }
+  claim if event is not :prizes(_) { @prize_lists == old @prize_lists }
+  claim if event is not :pay(_, _) | :reclaim(_, _) { @net_paid == old @net_paid }
+
+  // Rule 2: No score, and no change to a player, ever changes who played whom.
   claim if event is :score(_) | :enter(_) | :withdraw(_) | :disqualify(_) {
     @rounds.size == old @rounds.size
       and every at in 0..@rounds.size { has_same_matches(@rounds[at], (old @rounds)[at]) }
   }
 
-  // No line changes which scores were in force at a draw that has already been made.
-  claim @rounds.size >= old @rounds.size
-    and every at, was in old @rounds { keeps_past_scores(was, @rounds[at], old @draws.size) }
-
-  // Nor does it change who was in such a draw, or the tables of a round that's over.
-  claim keeps_past(old self, self)
-
-  // A new draw goes by the scores as they stand.
+  // Rule 4: A new draw goes by the scores as they stand.
   claim if succeeds and event is :draw(_, _) {
     every round in @rounds {
       every pairing in round.pairings { pairing.score_at(old @draws.size) == pairing.final_score() }
     }
   }
 
-  // Listing a scored match again never costs its players their score.
+  // No later line changes which scores were in force at it, who was in it, or the tables of a round
+  // that's over.
+  claim keeps_past(old self, self)
+
+  // Rule 7: Listing a scored match again never costs its players their score.
   claim if succeeds and event is :seat(name, some(other)) {
     keeps_scored_match(old self, self, name, other)
   }
@@ -179,7 +195,7 @@ fn Tournament.apply(edit self, line: Int, event: Event) {
   // Nor can the rest of that draw take it away, or any other table that the draw has listed.
   claim if succeeds and event is :seat(_, _) { keeps_listed_tables(old self, self) }
 
-  // An award goes by the final places that the log would give if it ended here.
+  // Rule 10: An award goes by the final places that the log would give if it ended here.
   claim if succeeds and event is :award {
     @award is some(award)
       and identical(award.standings, final_standings(old self, scorecards(old self)))
@@ -188,35 +204,26 @@ fn Tournament.apply(edit self, line: Int, event: Event) {
   // No other line makes an award, and no line at all changes one.
   claim if event is not :award or old @award is not none { identical(@award, old @award) }
 
-  // Prizes and payments leave alone all that points and places are worked out from.
+  // Rule 11: Prizes and payments leave alone all that points and places are worked out from.
   claim if event is :prizes(_) | :award | :pay(_, _) | :reclaim(_, _) {
     identical(@players, old @players) and identical(@rounds, old @rounds)
   }
 
-  // A disqualification leaves alone all that points and tiebreaks are worked out from.
-  claim if event is :disqualify(_) {
-    identical(@rounds, old @rounds) and @players.size == old @players.size
-  }
-
-  // No line undoes a disqualification.
+  // Rule 12: No line undoes a disqualification.
   claim every id, player in old @players {
     if player.status is :disqualified { @players.get(id) == player }
   }
 
-  // A line is refused only for a reason, and otherwise does what it says.
-  claim succeeds == (old self).allows(event)
-  claim if succeeds { is_applied(old self, self, line, event) }
-  claim if succeeds {
-    (@open_draw is not none) == (event is :draw(_, _) | :seat(_, _))
+  // Rule 13: A disqualification leaves alone all that points and tiebreaks are worked out from.
+  claim if event is :disqualify(_) {
+    identical(@rounds, old @rounds) and @players.size == old @players.size
   }
 
-  claim if event is :draw(_, _) | :seat(_, _) | :score(_) { @players == old @players }
-  claim if event is not :draw(_, _) { @draws == old @draws }
-  claim if event is not :prizes(_) { @prize_lists == old @prize_lists }
-  claim if event is not :pay(_, _) | :reclaim(_, _) { @net_paid == old @net_paid }
-
   if event is not :seat(_, _) { @open_draw = none }
+
+  // Closing the list changes no standings, so an award still goes by those from before its line.
   proof only_play_decides_standings(old self, self)
+
   match event {
     :enter(name) => @enter(name)
     :withdraw(name) => @withdraw(name)
