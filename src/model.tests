@@ -1,22 +1,13 @@
-// Runs careless tournaments on a plain model, and compares the printed report with what the model
-// saw. The model shares no code with the program. It overwrites scores, moves scrapped matches
-// aside and copies the whole scoresheet at each draw, where the program works back from a history.
-import random { Rng }
+// A plain model of a tournament, which is told what happened and works out what the report should
+// say. It shares no code with the program. It overwrites scores, moves scrapped matches aside and
+// copies the whole scoresheet at each draw, where the program works back from a history.
+import random
+import ./careless_log { careless_tournament, table_line }
 import ./report
 import ./tournament { replay }
 
-const max_rounds = 4
-const max_players = 8
-
-const games: List<(Int, Int, Int)> = [
-  (2, 0, 0),
-  (2, 1, 0),
-  (0, 2, 0),
-  (1, 2, 0),
-  (1, 1, 1),
-  (1, 0, 1),
-  (0, 0, 0),
-]
+pub const max_rounds = 4
+pub const max_players = 8
 
 // This stands for 100%. Every rate of up to 12 games, and every mean of up to 4, is then whole.
 const whole = 3 * 27_720 * 12
@@ -25,8 +16,10 @@ const no_place = max_players + 1  // This sorts after every real place.
 
 const prizes_heading = "\nPrizes\n======\n"
 
-// A bye has one player. `sheet` is the position of the scoresheet that the match was drawn from.
-data Match {
+// A bye has one player. `id` is the line that first listed the match, and `sheet` is the position
+// of the scoresheet that it was drawn from. A score is the games won, lost and tied by the first
+// player.
+pub data Match {
   id: Int,
   round: Int,
   players: List<Int>,
@@ -39,15 +32,13 @@ data Match {
 }
 
 // A copy of the scoresheet at the award, and of what it gave each player who had entered.
-data Awarded { line: Int, sheet: List<Match>, placings: List<List<Int>>, cents: List<Int> }
+pub data Awarded { line: Int, sheet: List<Match>, placings: List<List<Int>>, cents: List<Int> }
 
-data Model {
-  log: List<Text> = [],
+pub data Model {
   is_active: List<Bool> = [],
   disqualified: List<Int> = [],
   round: Int = 0,
   matches: List<Match> = [],
-  tables: List<List<Int>> = [],  // These are all that the latest round's draws have listed.
   sheets: List<List<Match>> = [],
   sheet_lines: List<Int> = [],
   draw_headings: List<Text> = [],
@@ -62,7 +53,7 @@ data Model {
 
 fn is_scored_match(played: Match) -> Bool { played.players.size == 2 and played.score is not none }
 
-fn score_text(score: (Int, Int, Int)) -> Text {
+pub fn score_text(score: (Int, Int, Int)) -> Text {
   "{score.0}-{score.1}" + if score.2 > 0 { "-{score.2}" } else { "" }
 }
 
@@ -139,167 +130,6 @@ fn Model.standings(self, sheet: [Match]) -> List<Text> {
   })
 }
 
-fn Model.enter_or_withdraw(edit self, edit rng: Rng) {
-  player = rng.below(min(@is_active.size + 1, max_players))
-  if @disqualified.has(player) { return }
-  if player == @is_active.size { @is_active.push(false) }
-  @is_active[player] = not @is_active[player]
-  @log.push("{if @is_active[player] { "enter" } else { "withdraw" }} P{player}")
-}
-
-fn Model.disqualify(edit self, edit rng: Rng) {
-  player = rng.below(@is_active.size)
-  if @disqualified.has(player) { return }
-  @disqualified.push(player)
-  @is_active[player] = false
-  @log.push("disqualify P{player}")
-}
-
-table DrawAction | heading: Str {
-  pair           | "Paired"
-  pair_again     | "Paired again"
-  amend          | "Amended"
-}
-
-fn table_line(players: [Int]) -> Text {
-  if players is [a, b] { "match P{a} vs P{b}" } else { "bye P{players[0]}" }
-}
-
-fn Model.draw(edit self, edit rng: Rng, action: DrawAction) {
-  is_amendment = action is :amend
-  round = @round
-  @log.push("{if is_amendment { "amend" } else { "pair" }} {round}")
-  line = @log.size
-  before = copy @matches
-  sheet = @matches.filter(each => each.round < round)
-  if round > 1 { @standings_at_draws.append(@standings(sheet)) }
-  if not is_amendment { @matches = sheet }
-  @sheets.push(sheet)
-  @sheet_lines.push(line)
-  @draw_headings.push("{action.heading} at line {line}")
-
-  var waiting = List<Int>()
-  is_stray = rng.below(8) == 0
-  for player, is_active in @is_active {
-    is_passed_over = is_stray or rng.below(if is_amendment { 2 } else { 10 }) == 0
-    is_listed = is_active or rng.below(4) == 0
-    if is_listed and not is_passed_over { waiting.push(player) }
-  }
-
-  // A new sheet often repeats tables of the round's earlier ones, with either player first.
-  var tables = List<List<Int>>()
-  for earlier in @tables {
-    if rng.below(3) > 0 or not earlier.all(player => waiting.has(player)) { continue }
-    waiting.retain(player => not earlier.has(player))
-    tables.push(if rng.below(2) == 0 { earlier } else { earlier.reversed() })
-  }
-
-  rng.shuffle(edit waiting)
-  for players in waiting.chunks(2) { tables.push(players) }
-  rng.shuffle(edit tables)
-  @tables.extend(tables)
-
-  scored = before.filter(each => each.round == round and is_scored_match(each))
-  for players in tables {
-    @matches.retain(each => each.round < round or not players.any(one => each.players.has(one)))
-    @log.push(table_line(players))
-    if scored.first_where(each => each.players.sorted() == players.sorted()) is some(standing) {
-      @matches.push(Match { ..standing, shows_draw: true })
-      continue
-    }
-
-    score: (Int, Int, Int)? = if players.size == 1 { (2, 0, 0) } else { none }
-    var remarks = List<Text>()
-    for player in players {
-      if @disqualified.has(player) {
-        remarks.push("P{player} had been disqualified")
-      } else if not @is_active[player] {
-        remarks.push("P{player} had withdrawn")
-      }
-    }
-
-    @matches.push(Match {
-      id: @log.size,
-      round,
-      players,
-      score,
-      first_score: score,
-      sheet: @sheets.size - 1,
-      shows_draw: is_amendment,
-      remarks,
-    })
-  }
-
-  @matches.sort_by(each => each.id)
-  for gone in before.filter(was => not @matches.any(now => now.id == was.id)) {
-    @scrapped.push((gone, line))
-  }
-
-  @scrapped.sort_by(((gone, _)) => gone.id)
-
-  // Once a player has been left out, only a seat takes them off the list.
-  seated = @matches.filter(each => each.round == round).flat_map(each => each.players)
-  edit left_out = @left_out.get_or_insert(round, [])
-  for player, is_active in @is_active {
-    if is_active { left_out.push_unique(player) }
-  }
-
-  left_out.retain(player => not seated.has(player))
-}
-
-fn change_score(edit played: Match, edit log: List<Text>, edit rng: Rng, latest_round: Int) {
-  [a, b] = played.players else return
-  (won, lost, tied) = games[rng.below(games.size)]
-  slip = if rng.below(2) == 0 {
-    "{played.round} P{a} {score_text((won, lost, tied))} P{b}"
-  } else {
-    "{played.round} P{b} {score_text((lost, won, tied))} P{a}"
-  }
-
-  before = played.score
-  match (before, rng.below(4)) {
-    (some(_), 0) => {
-      log.push("retract {played.round} P{b} vs P{a}")
-      played.score = none
-    }
-    (some(was), 1) => {
-      log.push("reverse {played.round} P{a} vs P{b}")
-      played.score = (was.1, was.0, was.2)
-    }
-    (was, _) => {
-      log.push("{if was is none { "result" } else { "correct" }} {slip}")
-      played.score = (won, lost, tied)
-    }
-  }
-
-  if played.first_score is none {
-    played.first_score = played.score
-    if played.round < latest_round { played.remarks.push("entered late at line {log.size}") }
-  }
-
-  if played.score != before { played.slips.push((log.size, played.score)) }
-}
-
-// A slip only reaches a scrapped match if its players weren't paired again in that round.
-fn Model.change_scrapped_score(edit self, edit rng: Rng) {
-  if @scrapped.is_empty() { return }
-  at = rng.below(@scrapped.size)
-  gone = @scrapped[at].0
-  is_replaced = (@matches + @scrapped.map(each => each.0)).any(other => {
-    other.round == gone.round
-      and other.id > gone.id
-      and other.players.sorted() == gone.players.sorted()
-  })
-
-  if not is_replaced {
-    change_score(edit @scrapped[at].0, edit @log, edit rng, @round)
-  }
-}
-
-fn money(cents: Int) -> Text { "{cents / 100}.{(cents % 100).zero_pad(2)}" }
-
-fn random_cents(edit rng: Rng) -> Int { rng.below([1, 5, 10_000, 100_000_001][rng.below(4)]) }
-
 // Returns each player's share. One who is level with others covers as many places as they are.
 fn Model.shares(self) -> List<Int> {
   places = @placings(@matches).map(own => own[0])
@@ -310,69 +140,143 @@ fn Model.shares(self) -> List<Int> {
   })
 }
 
-fn Model.handle_prizes(edit self, edit rng: Rng) {
-  if rng.below(3) == 0 {
-    @prizes = List.filled_by(1 + rng.below(max_players + 1), _ => random_cents(edit rng))
-    @log.push("prizes {@prizes.map(money).join(" ")}")
-    if edit @prize_readings.last() is some(earlier) {
-      earlier = earlier.replace(":", ", replaced at line {@log.size}:")
-    }
+pub fn money(cents: Int) -> Text { "{cents / 100}.{(cents % 100).zero_pad(2)}" }
 
-    @prize_readings.push("Prize list at line {@log.size}: {@prizes.map(money).join(", ")}")
-  } else if @awarded is not none {
-    player = rng.below(@is_active.size)
-    cents = random_cents(edit rng)
-    change = if rng.below(2) == 0 { cents } else { -min(cents, @holds[player]) }
-    @holds[player] += change
-    @log.push("{if change < 0 { "reclaim" } else { "pay" }} {money(change.abs())} P{player}")
-  } else if @round > 0 and rng.below(2) == 0 {
-    @log.push("award")
-    if @prizes.is_empty() {
-      @prize_readings.push(
-        "The award at line {@log.size} came before any prize list, so it handed out nothing."
-      )
-    }
+// The methods from here to `Model.pay` take in what happened.
 
-    cents = @shares()
-    for player, share in cents { @holds[player] = share }
-    @awarded = Awarded { line: @log.size, sheet: @matches, placings: @placings(@matches), cents }
+pub fn Model.enter(edit self, player: Int) {
+  if player == @is_active.size { @is_active.push(true) } else { @is_active[player] = true }
+}
+
+pub fn Model.withdraw(edit self, player: Int) { @is_active[player] = false }
+
+pub fn Model.disqualify(edit self, player: Int) {
+  @disqualified.push(player)
+  @is_active[player] = false
+}
+
+pub table DrawAction | heading: Str {
+  pair               | "Paired"
+  pair_again         | "Paired again"
+  amend              | "Amended"
+}
+
+// The tables are listed on the lines straight after the draw's own.
+pub fn Model.draw(edit self, line: Int, action: DrawAction, tables: [List<Int>]) {
+  if action is :pair { @round += 1 }
+  round = @round
+  sheet = @matches.filter(each => each.round < round)
+  if round > 1 { @standings_at_draws.append(@standings(sheet)) }
+  @sheets.push(sheet)
+  @sheet_lines.push(line)
+  @draw_headings.push("{action.heading} at line {line}")
+
+  before = copy @matches
+  scored = before.filter(each => each.round == round and is_scored_match(each))
+  if action is not :amend { @matches = sheet }
+  for at, players in tables {
+    @matches.retain(each => each.round < round or not players.any(one => each.players.has(one)))
+    if scored.first_where(each => each.players.sorted() == players.sorted()) is some(standing) {
+      @matches.push(Match { ..standing, shows_draw: true })
+    } else {
+      @matches.push(@new_match(line + 1 + at, players, action))
+    }
+  }
+
+  @matches.sort_by(each => each.id)
+  @note_scrapped(before, line)
+  @note_left_out()
+}
+
+fn Model.new_match(self, id: Int, players: [Int], action: DrawAction) -> Match {
+  score: (Int, Int, Int)? = if players.size == 1 { (2, 0, 0) } else { none }
+  var remarks = List<Text>()
+  for player in players {
+    if @disqualified.has(player) {
+      remarks.push("P{player} had been disqualified")
+    } else if not @is_active[player] {
+      remarks.push("P{player} had withdrawn")
+    }
+  }
+
+  Match {
+    id,
+    round: @round,
+    players,
+    score,
+    first_score: score,
+    sheet: @sheets.size - 1,
+    shows_draw: action is :amend,
+    remarks,
   }
 }
 
-fn careless_tournament(seed: u64) -> Model {
-  var rng = random.new(seed), model = Model {}
-  for player in 0..2 + rng.below(max_players - 2) {
-    model.log.push("enter P{player}")
-    model.is_active.push(true)
+// Moves aside the matches that were there before the draw at this line, and aren't now.
+fn Model.note_scrapped(edit self, before: [Match], line: Int) {
+  for gone in before.filter(was => not @matches.any(now => now.id == was.id)) {
+    @scrapped.push((gone, line))
   }
 
-  model.handle_prizes(edit rng)
-  has_disputes = rng.below(2) == 0
-  for round in 1..=max_rounds {
-    model.round = round
-    model.tables.clear()
-    model.draw(edit rng, :pair)
-    for _ in 0..rng.below(6) {
-      match rng.below(9) {
-        0 => model.enter_or_withdraw(edit rng)
-        1 => model.draw(edit rng, :pair_again)
-        2 => model.draw(edit rng, :amend)
-        3 => model.change_scrapped_score(edit rng)
-        else => for at in 0..model.matches.size {
-          odds = if model.matches[at].score is none { 2 } else { 6 }
-          if rng.below(odds) == 0 {
-            change_score(edit model.matches[at], edit model.log, edit rng, round)
-          }
-        }
-      }
-
-      if has_disputes and rng.below(4) == 0 { model.disqualify(edit rng) }
-      if rng.below(2) == 0 { model.handle_prizes(edit rng) }
-    }
-  }
-
-  model
+  @scrapped.sort_by(((gone, _)) => gone.id)
 }
+
+// Once a player has been left out, only a seat takes them off the list.
+fn Model.note_left_out(edit self) {
+  seated = @matches.filter(each => each.round == @round).flat_map(each => each.players)
+  edit left_out = @left_out.get_or_insert(@round, [])
+  for player, is_active in @is_active {
+    if is_active { left_out.push_unique(player) }
+  }
+
+  left_out.retain(player => not seated.has(player))
+}
+
+// Gives a match its new score, or none, whether or not it was scrapped.
+pub fn Model.set_score(edit self, line: Int, id: Int, score: (Int, Int, Int)?) {
+  for edit played in @matches {
+    if played.id == id { played.set_score(line, score, @round) }
+  }
+
+  for edit each in @scrapped {
+    if each.0.id == id { each.0.set_score(line, score, @round) }
+  }
+}
+
+fn Match.set_score(edit self, line: Int, score: (Int, Int, Int)?, latest_round: Int) {
+  if @first_score is none {
+    @first_score = score
+    if @round < latest_round { @remarks.push("entered late at line {line}") }
+  }
+
+  if score != @score { @slips.push((line, score)) }
+  @score = score
+}
+
+pub fn Model.set_prizes(edit self, line: Int, prizes: [Int]) {
+  @prizes = prizes
+  if edit @prize_readings.last() is some(earlier) {
+    earlier = earlier.replace(":", ", replaced at line {line}:")
+  }
+
+  @prize_readings.push("Prize list at line {line}: {prizes.map(money).join(", ")}")
+}
+
+pub fn Model.award(edit self, line: Int) {
+  if @prizes.is_empty() {
+    @prize_readings.push(
+      "The award at line {line} came before any prize list, so it handed out nothing."
+    )
+  }
+
+  cents = @shares()
+  for player, share in cents { @holds[player] = share }
+  @awarded = Awarded { line, sheet: @matches, placings: @placings(@matches), cents }
+}
+
+// The amount is negative if it's reclaimed.
+pub fn Model.pay(edit self, player: Int, cents: Int) { @holds[player] += cents }
+
+// The rest works out the rows of the report, with one space between their words.
 
 // Would putting right the scores on the sheet have changed this player's points?
 fn Model.was_misled(self, played: Match, player: Int) -> Bool {
@@ -594,8 +498,8 @@ fn rows_under(printed: Str, words: Str) -> List<Text> {
 fn is_history_heading(line: Text) -> Bool { line.starts_with("Round ") and line.ends_with(":") }
 
 test "the report agrees with a plain model" (seed: u64) {
-  model = careless_tournament(seed)
-  printed = "{report.write(replay(model.log.join("\n"))).cut_text(prizes_heading).0}"
+  (log, model) = careless_tournament(seed)
+  printed = "{report.write(replay(log.join("\n"))).cut_text(prizes_heading).0}"
 
   expect rows_under(printed, "on these standings") == model.standings_at_draws
   expect rows_under(printed, "Played:") == model.matches.map(played => model.played_row(played))
@@ -641,7 +545,7 @@ test "the report agrees with a plain model" (seed: u64) {
 }
 
 test "every score that was ever entered is shown under its round" (seed: u64) {
-  log = careless_tournament(seed).log
+  log = careless_tournament(seed).0
   printed = report.write(replay(log.join("\n")))
   for line in log {
     ["result" | "correct", round, a, games_text, b] = line.words().list() else continue
@@ -656,8 +560,8 @@ test "every score that was ever entered is shown under its round" (seed: u64) {
 }
 
 test "the section on prizes agrees with the model" (seed: u64) {
-  model = careless_tournament(seed)
-  whole_report = report.write(replay(model.log.join("\n")))
+  (log, model) = careless_tournament(seed)
+  whole_report = report.write(replay(log.join("\n")))
   printed = whole_report.cut_text(prizes_heading).1 else {
     expect model.prizes.is_empty() and model.awarded is none
     return
@@ -686,7 +590,7 @@ test "the section on prizes agrees with the model" (seed: u64) {
 }
 
 test "prizes and payments change no other section" (seed: u64) {
-  log = careless_tournament(seed).log
+  log = careless_tournament(seed).0
   keywords = ["prizes", "award", "pay", "reclaim"]
   without = log.map(line => if keywords.has(line.cut(' ').0) { "# {line}" } else { "{line}" })
   expect report.write(replay(log.join("\n"))).cut_text(prizes_heading).0
@@ -695,7 +599,7 @@ test "prizes and payments change no other section" (seed: u64) {
 
 test "disqualifications change no points or tiebreaks, at a draw or at the end" (seed: u64) {
   // Without them the award may differ, and so may what can be reclaimed.
-  log = careless_tournament(seed).log.filter(line => not line.starts_with("reclaim"))
+  log = careless_tournament(seed).0.filter(line => not line.starts_with("reclaim"))
   without = log.map(line => if line.starts_with("disqualify") { "# {line}" } else { "{line}" })
   now = report.write(replay(log.join("\n")))
   was = report.write(replay(without.join("\n")))
@@ -709,8 +613,8 @@ fn names_and_merits(printed: Str, heading: Str) -> List<Text> {
 }
 
 test "listing a round's tables again changes no points, and no scored match's mark" (seed: u64) {
-  model = careless_tournament(seed)
-  var log = copy model.log, rng = random.new(seed)
+  (original, model) = careless_tournament(seed)
+  var log = copy original, rng = random.new(seed)
   for _ in 0..=rng.below(3) {
     var tables = model.matches.filter(each => each.round == max_rounds).map(each => each.players)
     rng.shuffle(edit tables)
@@ -721,7 +625,7 @@ test "listing a round's tables again changes no points, and no scored match's ma
     }
   }
 
-  was = report.write(replay(model.log.join("\n")))
+  was = report.write(replay(original.join("\n")))
   now = report.write(replay(log.join("\n")))
   expect rows_under(now, "Final places") == rows_under(was, "Final places")
   expect marks_of_scored_matches(now) == marks_of_scored_matches(was)
