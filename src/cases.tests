@@ -1,8 +1,6 @@
 // The owner's own cases. Each is a whole log, with its whole report or its refusal.
-import ./report
+import ./helpers { report_on }
 import ./tournament { BadLine, replay }
-
-fn report_on(log: Str) -> Text { report.write(replay(log)) }
 
 test "a scored match stands when its round is paired again" {
   log = """

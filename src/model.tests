@@ -1,10 +1,6 @@
 // A plain model of a tournament, which is told what happened and works out what the report should
 // say. It shares no code with the program. It overwrites scores, moves scrapped matches aside and
 // copies the whole scoresheet at each draw, where the program works back from a history.
-import random
-import ./careless_log { careless_tournament, table_line }
-import ./report
-import ./tournament { replay }
 
 pub const max_rounds = 4
 pub const max_players = 8
@@ -13,8 +9,6 @@ pub const max_players = 8
 const whole = 3 * 27_720 * 12
 const no_rate = -1
 const no_place = max_players + 1  // This sorts after every real place.
-
-const prizes_heading = "\nPrizes\n======\n"
 
 // A bye has one player. `id` is the line that first listed the match, and `sheet` is the position
 // of the scoresheet that it was drawn from. A score is the games won, lost and tied by the first
@@ -120,7 +114,7 @@ fn place_text(place: Int) -> Text {
   if place == no_place { "-" } else { "{place}" }
 }
 
-fn Model.standings(self, sheet: [Match]) -> List<Text> {
+pub fn Model.standings(self, sheet: [Match]) -> List<Text> {
   placings = @placings(sheet)
   @players().sorted_by(player => placings[player][0]).map(player => {
     own = placings[player]
@@ -295,6 +289,8 @@ fn title(played: Match, between: Str) -> Text {
 
 fn title_with_score(played: Match) -> Text { title(played, played.score.map(score_text) else "vs") }
 
+pub fn Model.played_rows(self) -> List<Text> { @matches.map(played => @played_row(played)) }
+
 fn Model.played_row(self, played: Match) -> Text {
   var notes = List<Text>()
   if @is_affected(played) { notes.push("AFFECTED") }
@@ -308,13 +304,33 @@ fn Model.played_row(self, played: Match) -> Text {
   "{title_with_score(played)} {notes.join("; ")}".trim()
 }
 
-fn Model.history_heading(self, source: Match) -> Text {
+pub fn Model.scrapped_rows(self) -> List<Text> {
+  @scrapped.map(((gone, line)) => "{title_with_score(gone)} at line {line}")
+}
+
+pub fn Model.uncounted_rows(self) -> List<Text> {
+  lost = @scrapped.filter(((gone, _)) => is_scored_match(gone))
+  lost.map(((gone, line)) => "Round {gone.round} {title_with_score(gone)} at line {line}")
+}
+
+// Returns each round's number with each name that it left out.
+pub fn Model.left_out_names(self) -> List<(Int, Text)> {
+  @left_out.entry_list()
+    .flat_map(entry => entry.value.sorted().map(player => (entry.key, "P{player}")))
+}
+
+// Returns the matches whose score was changed or retracted, even if they were scrapped.
+pub fn Model.corrected(self) -> List<Match> {
+  @surviving_or_played().filter(each => each.slips.size > 1)
+}
+
+pub fn Model.history_heading(self, source: Match) -> Text {
   fate = @scrapped_at(source).map(line => ", scrapped at line {line}") else ""
   "Round {source.round}, {title(source, "vs")}{fate}:"
 }
 
 // A wrong slip was in force at each draw whose scoresheet has it as the match's latest.
-fn Model.history(self, source: Match) -> List<Text> {
+pub fn Model.history(self, source: Match) -> List<Text> {
   var rows = List<Text>()
   for slip in source.slips {
     (line, score) = slip
@@ -339,7 +355,7 @@ fn Model.history(self, source: Match) -> List<Text> {
 }
 
 // Returns the line of the draw that scrapped a match, if one did.
-fn Model.scrapped_at(self, played: Match) -> Int? {
+pub fn Model.scrapped_at(self, played: Match) -> Int? {
   @scrapped.first_where(((gone, _)) => gone.id == played.id).map(((_, line)) => line)
 }
 
@@ -349,7 +365,7 @@ fn Model.surviving_or_played(self) -> List<Match> {
   (@matches + gone).sorted_by(each => each.id)
 }
 
-fn Model.effects(self, source: Match) -> List<Text> {
+pub fn Model.effects(self, source: Match) -> List<Text> {
   tables = @surviving_or_played()
   var rows = List<Text>()
   for round in source.round + 1..=max_rounds {
@@ -390,7 +406,7 @@ fn Model.reasons(self, played: Match, player: Int) -> List<Text> {
   reasons
 }
 
-fn Model.wrong_groups(self) -> List<Text> {
+pub fn Model.wrong_groups(self) -> List<Text> {
   @matches.filter_map(played => {
     earlier = @matches.filter(each => each.round < played.round)
     shown = played.players.map(player => "{points(@sheets[played.sheet], player)}").join(" vs ")
@@ -426,14 +442,14 @@ fn comparison(player: Int, was: [Int], now: [Int]) -> Text {
   "{cells[0]} P{player} {cells[1..].join(" ")}"
 }
 
-fn Model.changed_standings(self) -> List<Text> {
+pub fn Model.changed_standings(self) -> List<Text> {
   was = @placings(@matches.map(each => Match { ..each, score: each.first_score }))
   now = @placings(@matches)
   changed = @best_first().filter(player => was[player] != now[player])
   changed.map(player => comparison(player, was[player], now[player]))
 }
 
-fn Model.since_award(self, awarded: Awarded) -> List<Text> {
+pub fn Model.since_award(self, awarded: Awarded) -> List<Text> {
   now = @placings(@matches)
   entered = @best_first().filter(player => player < awarded.placings.size)
   entered.map(player => comparison(player, awarded.placings[player], now[player]))
@@ -443,7 +459,7 @@ fn as_counted(sheet: [Match], id: Int) -> Text {
   sheet.first_where(each => each.id == id and each.score is not none).map(title_with_score) else "-"
 }
 
-fn Model.counted_differently(self, awarded: Awarded) -> List<Text> {
+pub fn Model.counted_differently(self, awarded: Awarded) -> List<Text> {
   var tables = (awarded.sheet + @matches).map(each => (each.round, each.id)).sorted()
   tables.dedup()
   tables.filter_map(((round, id)) => {
@@ -453,7 +469,7 @@ fn Model.counted_differently(self, awarded: Awarded) -> List<Text> {
 }
 
 // Returns the rows of Accounts, and the two lines that end the report.
-fn Model.accounts(self) -> (List<Text>, Text) {
+pub fn Model.accounts(self) -> (List<Text>, Text) {
   placings = @placings(@matches)
   shares = @shares()
   var rows = List<Text>(), to_players = 0, to_shop = 0
@@ -478,160 +494,4 @@ fn Model.accounts(self) -> (List<Text>, Text) {
 
     """
   (rows, ending)
-}
-
-// Returns the rows under each heading that has these words, with one space between their words.
-fn rows_under(printed: Str, words: Str) -> List<Text> {
-  var rows = List<Text>(), is_inside = false
-  for line in printed.lines() {
-    if line.starts_with("=") or line.contains("Place  ") or line.contains("Paired on") { continue }
-    if not line.starts_with(" ") {
-      is_inside = line.contains(words)
-    } else if is_inside {
-      rows.push(line.words().list().join(" "))
-    }
-  }
-
-  rows
-}
-
-fn is_history_heading(line: Text) -> Bool { line.starts_with("Round ") and line.ends_with(":") }
-
-test "the report agrees with a plain model" (seed: u64) {
-  (log, model) = careless_tournament(seed)
-  printed = "{report.write(replay(log.join("\n"))).cut_text(prizes_heading).0}"
-
-  expect rows_under(printed, "on these standings") == model.standings_at_draws
-  expect rows_under(printed, "Played:") == model.matches.map(played => model.played_row(played))
-  expect rows_under(printed, "Scrapped:")
-    == model.scrapped.map(((gone, line)) => "{title_with_score(gone)} at line {line}")
-  expect rows_under(printed, "Left without")
-    == model.left_out.values().flat_map(players => players.sorted().map(player => "P{player}"))
-  expect rows_under(printed, "It affected:") == model.matches.flat_map(each => model.effects(each))
-  expect rows_under(printed, "Wrong points groups") == model.wrong_groups()
-  expect rows_under(printed, "as it was first entered") == model.changed_standings()
-  expect rows_under(printed, "Final places") == model.standings(model.matches)
-
-  // Every score that the final places leave out is listed beneath them.
-  lost = model.scrapped.filter(((gone, _)) => is_scored_match(gone))
-  beneath = printed.cut_text("Final places").1 else panic("every report has final places")
-  expect beneath.contains("don't count") == not lost.is_empty()
-  expect rows_under(beneath, "These scores don't count")
-    == lost.map(((gone, line)) => "Round {gone.round} {title_with_score(gone)} at line {line}")
-
-  // So is everyone whom a round left out, and that ends the section.
-  left_out = model.left_out.entry_list().flat_map(entry => {
-    entry.value.sorted().map(player => "  Round {entry.key}  P{player}\n")
-  })
-
-  expect beneath.cut_text("\n\nThese players were left without a match or a bye:\n").1
-      .map(rows => "{rows}")
-    == if left_out.is_empty() { none } else { left_out.join("") }
-
-  corrected = model.matches.filter(each => each.slips.size > 1)
-  expect printed.lines().count(line => line.starts_with("It affected")) == corrected.size
-  changed = model.surviving_or_played().filter(each => each.slips.size > 1)
-  headings = printed.lines().filter(line => not line.starts_with(" ")).map(line => "{line}")
-  expect headings.filter(is_history_heading) == changed.map(source => model.history_heading(source))
-  for source in changed {
-    expect rows_under(printed, model.history_heading(source)) == model.history(source)
-  }
-
-  draws = headings.filter(line => line.contains(" at line ") and not is_history_heading(line))
-  expect draws.map(line => "{line.cut(',').0}") == model.draw_headings
-
-  missing = model.matches.count(each => each.score is none)
-  expect printed.contains("provisional: there's no result for {missing} match") == (missing > 0)
-}
-
-test "every score that was ever entered is shown under its round" (seed: u64) {
-  log = careless_tournament(seed).0
-  printed = report.write(replay(log.join("\n")))
-  for line in log {
-    ["result" | "correct", round, a, games_text, b] = line.words().list() else continue
-    counts = games_text.split('-').list()
-    turned = ([counts[1], counts[0]] + counts[2..]).join("-")
-    shown = ["{a} {games_text} {b} ", "{b} {turned} {a} "]
-    section = printed.cut_text("Round {round}\n").1 else panic("every round has a section")
-    own = section.cut_text("\n=======").0
-    rows = rows_under(own, "") + rows_under(printed, "Round {round}, ")
-    expect rows.any(row => shown.any(text => "{row} ".contains(text)))
-  }
-}
-
-test "the section on prizes agrees with the model" (seed: u64) {
-  (log, model) = careless_tournament(seed)
-  whole_report = report.write(replay(log.join("\n")))
-  printed = whole_report.cut_text(prizes_heading).1 else {
-    expect model.prizes.is_empty() and model.awarded is none
-    return
-  }
-
-  expect not model.prizes.is_empty() or model.awarded is not none
-  expect printed.cut_text("\n\n").0 == model.prize_readings.join("\n")
-
-  var blocks = List<Text>()
-  if model.awarded is some(awarded) {
-    blocks.push("As awarded at line {awarded.line} -> now:")
-    expect rows_under(printed, "As awarded") == model.since_award(awarded)
-
-    recounts = model.counted_differently(awarded)
-    if not recounts.is_empty() {
-      blocks.push("Counted differently since:")
-      expect rows_under(printed, "Counted differently")[1..] == recounts
-    }
-  }
-
-  (accounts, ending) = model.accounts()
-  if not accounts.is_empty() { blocks.push("Accounts:") }
-  expect rows_under(printed, "Accounts:") == accounts
-  expect printed.ends_with(ending)
-  expect printed.lines().filter(line => line.ends_with(":")).map(line => "{line}") == blocks
-}
-
-test "prizes and payments change no other section" (seed: u64) {
-  log = careless_tournament(seed).0
-  keywords = ["prizes", "award", "pay", "reclaim"]
-  without = log.map(line => if keywords.has(line.cut(' ').0) { "# {line}" } else { "{line}" })
-  expect report.write(replay(log.join("\n"))).cut_text(prizes_heading).0
-    == report.write(replay(without.join("\n")))
-}
-
-test "disqualifications change no points or tiebreaks, at a draw or at the end" (seed: u64) {
-  // Without them the award may differ, and so may what can be reclaimed.
-  log = careless_tournament(seed).0.filter(line => not line.starts_with("reclaim"))
-  without = log.map(line => if line.starts_with("disqualify") { "# {line}" } else { "{line}" })
-  now = report.write(replay(log.join("\n")))
-  was = report.write(replay(without.join("\n")))
-  for heading in ["on these standings", "Final places"] {
-    expect names_and_merits(now, heading) == names_and_merits(was, heading)
-  }
-}
-
-fn names_and_merits(printed: Str, heading: Str) -> List<Text> {
-  rows_under(printed, heading).map(row => row.words().list()[1..6].join(" ")).sorted()
-}
-
-test "listing a round's tables again changes no points, and no scored match's mark" (seed: u64) {
-  (original, model) = careless_tournament(seed)
-  var log = copy original, rng = random.new(seed)
-  for _ in 0..=rng.below(3) {
-    var tables = model.matches.filter(each => each.round == max_rounds).map(each => each.players)
-    rng.shuffle(edit tables)
-    log.push("{if rng.below(2) == 0 { "pair" } else { "amend" }} {max_rounds}")
-    for edit players in tables {
-      rng.shuffle(edit players)
-      log.push(table_line(players))
-    }
-  }
-
-  was = report.write(replay(original.join("\n")))
-  now = report.write(replay(log.join("\n")))
-  expect rows_under(now, "Final places") == rows_under(was, "Final places")
-  expect marks_of_scored_matches(now) == marks_of_scored_matches(was)
-}
-
-fn marks_of_scored_matches(printed: Str) -> List<(Text, Bool)> {
-  scored = rows_under(printed, "Played:").filter(row => row.contains("-"))
-  scored.map(row => (row.words().list()[..3].join(" "), row.contains("AFFECTED")))
 }
