@@ -1,13 +1,8 @@
+import ./helpers { after_draw_of_three }
 import ./scorecard { scorecards }
-import ./tournament { replay }
-
-// Replays these lines after a first draw that ends on line 6.
-fn after_first_draw(lines: Str) -> Tournament {
-  replay("enter Ann\nenter Bo\nenter Cy\npair 1\nmatch Ann vs Bo\nbye Cy\n{lines}")
-}
 
 test "a clean log has nothing to report" {
-  tournament = after_first_draw("result 1 Ann 2-0 Bo\npair 2\nmatch Ann vs Cy\nbye Bo")
+  tournament = after_draw_of_three("result 1 Ann 2-0 Bo\npair 2\nmatch Ann vs Cy\nbye Bo")
   cards = scorecards(tournament)
   expect corrected_scores(tournament, cards).ends_with("=\nNone.\n")
   expect wrong_groups(tournament, cards).ends_with("=\nNone.\n")
@@ -15,7 +10,7 @@ test "a clean log has nothing to report" {
 }
 
 test "a score's history says which draws each wrong entry reached" {
-  tournament = after_first_draw("""
+  tournament = after_draw_of_three("""
     result 1 Ann 1-1 Bo
     amend 1
     pair 2
@@ -38,7 +33,7 @@ test "a score's history says which draws each wrong entry reached" {
 }
 
 test "a correction changes the tiebreaks of a player who wasn't in the match" {
-  tournament = after_first_draw("""
+  tournament = after_draw_of_three("""
     result 1 Ann 2-0 Bo
     pair 2
     match Ann vs Cy
@@ -55,7 +50,7 @@ test "a correction changes the tiebreaks of a player who wasn't in the match" {
 }
 
 test "a score that turned out to be right isn't listed as in force" {
-  tournament = after_first_draw("""
+  tournament = after_draw_of_three("""
     result 1 Ann 2-0 Bo
     pair 2
     reverse 1 Ann vs Bo
@@ -71,12 +66,12 @@ test "a score that turned out to be right isn't listed as in force" {
 }
 
 test "rounding doesn't hide a changed tiebreak" {
-  tournament = after_first_draw("result 1 Ann 2-1 Bo\ncorrect 1 Ann 200001-100000 Bo")
+  tournament = after_draw_of_three("result 1 Ann 2-1 Bo\ncorrect 1 Ann 200001-100000 Bo")
   expect changed_standings(tournament, scorecards(tournament)).contains("66.67 -> 66.67")
 }
 
 test "a result that came in on time and was retracted isn't called late" {
-  tournament = after_first_draw("""
+  tournament = after_draw_of_three("""
     result 1 Ann 2-0 Bo
     retract 1 Ann vs Bo
     pair 2
@@ -88,10 +83,10 @@ test "a result that came in on time and was retracted isn't called late" {
 }
 
 test "a disqualification changes no place there, and hides a place that a score would have moved" {
-  tournament = after_first_draw("result 1 Ann 2-0 Bo\ndisqualify Ann")
+  tournament = after_draw_of_three("result 1 Ann 2-0 Bo\ndisqualify Ann")
   expect changed_standings(tournament, scorecards(tournament)).ends_with("=\nNone.\n")
 
   // Cy would have gone from 2nd to 1st, with the same points and tiebreaks.
-  tied = after_first_draw("result 1 Ann 2-0 Bo\ncorrect 1 Ann 1-1 Bo\ndisqualify Cy")
+  tied = after_draw_of_three("result 1 Ann 2-0 Bo\ncorrect 1 Ann 1-1 Bo\ndisqualify Cy")
   expect not changed_standings(tied, scorecards(tied)).contains("Cy")
 }

@@ -1,3 +1,4 @@
+import ./helpers { after_draw_of_three }
 import ./scorecard { scorecards }
 import ./tournament { replay }
 
@@ -62,8 +63,8 @@ test "a list that's repeated has a line each time, and an award on a list of 0 h
 
 // Returns the rows of what counted differently, if these lines follow an award.
 fn recounted_after(lines: Str) -> List<Text> {
-  played = "enter Ann\nenter Bo\nenter Cy\npair 1\nmatch Ann vs Bo\nbye Cy\nresult 1 Ann 2-0 Bo"
-  printed = prizes_in("{played}\naward\n{lines}") else panic("the log has an award")
+  tournament = after_draw_of_three("result 1 Ann 2-0 Bo\naward\n{lines}")
+  printed = prizes_section(tournament, scorecards(tournament)) else panic("the log has an award")
   rest = printed.cut_text("Counted differently since:\n").1 else return []
   rest.cut_text("\n\n").0.lines()[1..].map(row => row.words().list().join(" "))
 }

@@ -1,12 +1,9 @@
-import ./tournament { replay }
+import ./helpers { after_draw_of_three, report_on }
 
-// Reports on these lines, which follow a first draw that ends on line 6.
-fn report_after(lines: Str) -> Text {
-  write(replay("enter Ann\nenter Bo\nenter Cy\npair 1\nmatch Ann vs Bo\nbye Cy\n{lines}"))
-}
+fn report_after(lines: Str) -> Text { write(after_draw_of_three(lines)) }
 
 test "an empty log has no places" {
-  expect write(replay("")).ends_with("Final places\n============\nNobody entered.\n")
+  expect report_on("").ends_with("Final places\n============\nNobody entered.\n")
 }
 
 test "a missing result makes the places provisional" {

@@ -1,33 +1,18 @@
 import unicode
-
-// Replays these lines after the first draw, which ends on line 9.
-fn after_first_draw(lines: Str) -> Tournament {
-  replay("""
-    enter Ann
-    enter Bo
-    enter Cy
-    enter Di
-    enter Éd
-    pair 1
-    match Ann vs Bo
-    match Cy vs Di
-    bye Éd
-    {lines}
-    """)
-}
+import ./helpers { after_draw_of_five }
 
 fn scores_of_ann(lines: Str) -> List<Text> {
-  entries = after_first_draw(lines).rounds[0].pairings[0].entries
+  entries = after_draw_of_five(lines).rounds[0].pairings[0].entries
   entries.map(entry => if entry.score is some(score) { "{score}" } else { "retracted" })
 }
 
 fn survivors(lines: Str) -> List<(PlayerId, PlayerId?)> {
-  pairings = after_first_draw(lines).rounds[0].pairings.filter(pairing => pairing.survives())
+  pairings = after_draw_of_five(lines).rounds[0].pairings.filter(pairing => pairing.survives())
   pairings.map(pairing => (pairing.player, pairing.opponent))
 }
 
 fn refusal(lines: Str) -> Text {
-  _ = after_first_draw(lines) catch bad { return "{bad.line}: {bad.message}" }
+  _ = after_draw_of_five(lines) catch bad { return "{bad.line}: {bad.message}" }
   "accepted"
 }
 
@@ -69,7 +54,7 @@ test "a match that an earlier draw scrapped never comes back" {
   slip = "result 1 Ann 2-0 Bo"
   lines = each("{slip}\n{scrapping}", "{scrapping}\n{slip}")
   pairings =
-    after_first_draw("{lines}\n{each("pair", "amend")} 1\nmatch Ann vs Bo").rounds[0].pairings
+    after_draw_of_five("{lines}\n{each("pair", "amend")} 1\nmatch Ann vs Bo").rounds[0].pairings
   expect pairings[0].scrapped_by == 1
   expect pairings.last() == Pairing { draw: 2, player: 0, opponent: 1 }
 }
@@ -80,13 +65,13 @@ test "a late slip for a scrapped match doesn't bring it back" {
 }
 
 test "each draw remembers who had entered and who had withdrawn" {
-  draws = after_first_draw("withdraw Bo\npair 2\nenter Bo\nenter Flo\npair 3").draws
+  draws = after_draw_of_five("withdraw Bo\npair 2\nenter Bo\nenter Flo\npair 3").draws
   expect draws.map(draw => (draw.roster.size, draw.roster[1].status))
     == [(5, :active), (5, :withdrawn), (6, :active)]
 }
 
 test "a name is the same in any case, and however its accents were typed" {
-  expect after_first_draw("withdraw e\u{301}D").players[4]
+  expect after_draw_of_five("withdraw e\u{301}D").players[4]
     == Player { name: "Éd", status: :withdrawn }
 }
 
@@ -169,7 +154,7 @@ test "the prizes are awarded once, after the first draw" {
 
 test "an award goes by the list and the places at its line, even provisional ones" {
   later = each("", "prizes 9", "reverse 1 Ann vs Bo", "pair 1", "enter Flo\npair 2\nbye Flo")
-  tournament = after_first_draw("result 1 Ann 2-0 Bo\nprizes 30 20 10 5\naward\n{later}")
+  tournament = after_draw_of_five("result 1 Ann 2-0 Bo\nprizes 30 20 10 5\naward\n{later}")
   expect List.filled_by(6, player => tournament.awarded_to(player)) == [30, 10, 2.50, 2.50, 20, 0]
 }
 
@@ -183,7 +168,7 @@ test "money only changes hands after the award, with someone who has entered" {
 
 test "all that a player holds can be reclaimed, and no more" {
   paid = "prizes 9\naward\nprizes 50\npay 1000000 Éd\nreclaim 1000000 Éd\npay 0.5 Éd"
-  expect after_first_draw("{paid}\nreclaim 9.50 Éd").held_by(4) == 0
+  expect after_draw_of_five("{paid}\nreclaim 9.50 Éd").held_by(4) == 0
   expect refusal("{paid}\nreclaim 9.51 Éd") == "16: Éd holds only 9.50"
   expect refusal("{paid}\nreclaim 0.01 Ann") == "16: Ann holds only 0.00"
 }
@@ -195,7 +180,7 @@ test "each event about prizes ends a draw's list of tables" {
 
 test "anyone who has entered can be disqualified, and that's final" {
   earlier = each("", "withdraw Bo")
-  expect after_first_draw("{earlier}\ndisqualify BO").players[1]
+  expect after_draw_of_five("{earlier}\ndisqualify BO").players[1]
     == Player { name: "Bo", status: :disqualified }
   expect refusal("{earlier}\ndisqualify Bo\n{each("enter", "withdraw", "disqualify")} bo")
     == "12: bo has been disqualified"
