@@ -18,8 +18,12 @@ test "reports on a file, or on standard input" with scenarios {
 
 test "a bad or missing log gives a message and no report" with scenarios {
   with_tool(() => {
-    expect run_command("", input: "{friday}withdraw Zed")
-      == CommandResult { exit_code: 1, stderr: "wrong-score: line 44: Zed hasn't entered\n" }
+    added_line = friday.lines().size + 1
+    expect run_command("", input: "{friday}withdraw Zed") == CommandResult {
+      exit_code: 1,
+      stderr: "wrong-score: line {added_line}: Zed hasn't entered\n",
+    }
+
     expect run_command("missing.txt") == CommandResult {
       exit_code: 2,
       stderr: "wrong-score: \"missing.txt\": no such file or folder\n",
@@ -65,14 +69,14 @@ test "a log with a damaged byte, or cut short, is replayed or refused" (
 
 test "a log with any line out of place is replayed or refused" {
   var lines = friday.lines()
-  moved = lines.remove(each(0..43))
-  lines.insert(each(0..43), moved)
+  moved = lines.remove(each(0..lines.size))
+  lines.insert(each(0..=lines.size), moved)
   expect_report_or_refusal(lines.join("\n"))
 }
 
 test "a bad line is refused by its number, wherever it is" {
   var lines = friday.lines()
-  at = each(0..44)
+  at = each(0..=lines.size)
   lines.insert(at, each("resign Bo", "withdraw Zed", "result 9 Bo 2-0 Cy"))
   expect replay(lines.join(each("\n", "\r\n"))) fails tournament.BadLine { line, .. }
     and line == at + 1

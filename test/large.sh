@@ -1,11 +1,13 @@
 #!/bin/sh
-# Replays a tournament far larger than a shop's, in which every score of round 1 was entered the
-# wrong way round, and nobody noticed until the end.
+# Runs the built program, $PROGRAM, on four logs that are far larger than a shop's: one with wrong
+# scores, the same with prizes, that again with disqualifications, and one with replayed rounds.
 set -eu
 
 players=2000
 rounds=15
 
+# 1. Wrong scores. Every score of round 1 was entered the wrong way round, and nobody noticed until
+# the end.
 awk -v players=$players -v rounds=$rounds 'BEGIN {
   half = players / 2
   for (p = 0; p < players; p++) print "enter P" p
@@ -28,8 +30,8 @@ test "$(grep -c AFFECTED report)" -eq $later_matches
 test "$(grep -c 'round 1 score was wrong' report)" -eq $later_matches
 test "$(grep -c 'had 3 points too' report)" -eq $((later_matches * 2))
 
-# Now there's a prize for every place. They're awarded just before round 1 is put right, and then
-# every player is paid a little, and has some of it reclaimed.
+# 2. Prizes. The first log gets a prize for every place. They're awarded just before round 1 is put
+# right, and then every player is paid a little, and has some of it reclaimed.
 awk -v players=$players '
   /^reverse/ && !awarded++ {
     printf "prizes"
@@ -47,8 +49,8 @@ test "$(grep -c '1000000.00  1000000.01  1000000.00  owes 0.01$' prize_report)" 
 test "$(tail -n 2 prize_report)" = "Of 2000000000.00 in prizes, 0.00 is left over.
 The shop owes 0.00, and is owed 20.00."
 
-# Every other player is then disqualified, last first. They owe all that they hold, and the prizes
-# for the lower half of the places are left over.
+# 3. Disqualifications. After the second log, every other player is disqualified, last first. They
+# owe all that they hold, and the prizes for the lower half of the places are left over.
 awk -v players=$players '
   { print }
   END { for (p = players - 1; p >= 0; p -= 2) print "disqualify P" p }
@@ -61,8 +63,9 @@ test "$(awk '/disqualified$/ { print $1, $2 }' dispute_report)" = \
 test "$(tail -n 2 dispute_report)" = "Of 2000000000.00 in prizes, 1000000000.00 is left over.
 The shop owes 0.00, and is owed 1000000020.00."
 
-# Now every round is played, thrown away and played again, and each name is pasted with a direction
-# mark. Every scrapped score is retracted, and the second draw leaves out P0 and their opponent.
+# 4. Replayed rounds. In a new log, every round is played, thrown away and played again, and each
+# name is pasted with a direction mark. Every scrapped score is retracted, and the second draw
+# leaves out P0 and their opponent.
 awk -v players=$players -v rounds=$rounds 'BEGIN {
   half = players / 2
   mark = "\342\200\216"
