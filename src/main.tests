@@ -3,6 +3,8 @@ import server/scenarios { CommandResult, run_command, start_command }
 
 const friday: Str = embed "../examples/friday.txt"
 const friday_report: Str = embed "../examples/friday-report.txt"
+const short: Str = embed "../examples/short.txt"
+const readme: Str = embed "../README.md"
 
 fn with_tool(scene: fn()) {
   scenarios.run(main, autostart: false, files: [("friday.txt", friday)], scene)
@@ -14,6 +16,17 @@ test "reports on a file, or on standard input" with scenarios {
     expect run_command("", input: friday) == CommandResult { stdout: friday_report }
     expect run_command("-", input: friday) == CommandResult { stdout: friday_report }
   })
+}
+
+// Writes text as a block of code in the README, with a blank line on each side.
+fn as_code_block(text: Str) -> Text {
+  lines = text.lines().map(line => if line.is_empty() { "\n" } else { "    {line}\n" })
+  "\n\n{lines.join("")}\n"
+}
+
+test "the README shows the whole of the short log, and of its report" {
+  expect readme.contains(as_code_block(short))
+  expect readme.contains(as_code_block(report.write(replay(short))))
 }
 
 test "a bad or missing log gives a message and no report" with scenarios {
